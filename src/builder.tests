@@ -1,7 +1,7 @@
 import ./samples
 
 test "a program with a loop, a table and a subroutine runs" {
-  expect samples.printed(samples.countdown().image()) == ["c!", "b!", "a!"]
+  expect samples.printed_naively(samples.countdown()) == ["c!", "b!", "a!"]
 }
 
 test "the instructions come first, and then the numbers, as they were written" {
@@ -29,5 +29,5 @@ test "both arms of a branch can join again" {
   code.land(joined)
   code.print()
   code.halt()
-  expect samples.printed(code.finish(start).image()) == [if value == 0 { "n" } else { "y" }]
+  expect samples.printed_naively(code.finish(start)) == [if value == 0 { "n" } else { "y" }]
 }

@@ -2,6 +2,7 @@
 import ./drum { Address }
 import ./emulator { Image }
 import ./instruction { Instruction }
+import ./layout { Layout }
 
 // Words are numbered as they were written, with the instructions first. The naive layout puts each
 // at the address that has its number.
@@ -24,9 +25,31 @@ pub data Program {
 
 pub fn Program.size(self) -> Size { @code.size + @numbers.size }
 
-pub fn Program.image(self) -> Image {
-  var words = @code.map(order => order.instruction.encode())
-  words.extend(@numbers)
-  words.grow_to(drum.capacity, 0)
-  Image { words, entry: @entry }
+pub fn Program.naive_layout(self) -> Layout { Layout.naive(@size()) }
+
+// Returns what's on the drum when the words are placed by `layout`.
+pub fn Program.image(self, layout: Layout) -> Image {
+  // No word overwrites another.
+  claim every word: Word {
+    result.words[layout.addresses[word]] == @contents(word, layout)
+  }
+
+  Image {
+    words: layout.occupants.map(word => @contents(word, layout)),
+    entry: layout.addresses[@entry],
+  }
+}
+
+fn Program.contents(self, word: Word, layout: Layout) -> i32 {
+  if word < @code.size { return relocated(@code[word].instruction, layout).encode() }
+  if word < @size() { @numbers[Int(word) - @code.size] } else { 0 }
+}
+
+fn relocated(written: Instruction, layout: Layout) -> Instruction {
+  operand = match written.op.operand {
+    :word | :code => layout.addresses[written.operand]
+    :count | :unused => written.operand
+  }
+
+  Instruction { ..written, operand, next: layout.addresses[written.next] }
 }

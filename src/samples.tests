@@ -1,6 +1,9 @@
 // Small programs that the tests of several modules share.
+import random
 import ./builder { Builder }
+import ./drum
 import ./emulator
+import ./layout { Layout }
 import ./program { Program }
 
 // Prints "c!", "b!" and "a!", with a loop, a table, a variable and a subroutine.
@@ -30,6 +33,22 @@ pub fn countdown() -> Program {
   code.finish(top)
 }
 
-pub fn printed(image: emulator.Image) -> List<Text> {
-  emulator.run(image, _ => {}).lines.map(line => line.text)
+pub fn printed(program: Program, layout: Layout) -> List<Text> {
+  emulator.run(program.image(layout), _ => {}).lines.map(line => line.text)
+}
+
+pub fn printed_naively(program: Program) -> List<Text> { printed(program, program.naive_layout()) }
+
+// Shuffles every word that isn't in a table.
+pub fn scattered(program: Program, seed: Int) -> Layout {
+  var layout = program.naive_layout(), rng = random.new(seed)
+  loose = List.filled_by(drum.capacity, n => u16(n)).filter(word => {
+    program.tables.all(table => not table.first <= word < table.first + table.size)
+  })
+
+  for n in 0..min(program.size(), loose.size) {
+    layout.swap(loose[n], loose[rng.below(loose.size)])
+  }
+
+  layout
 }
