@@ -52,3 +52,30 @@ pub fn scattered(program: Program, seed: Int) -> Layout {
 
   layout
 }
+
+// Runs the code that `write` writes, and returns what it leaves in the accumulator.
+pub fn evaluate(write: fn(edit Builder)) -> i32 {
+  var code = Builder.new()
+  code.routine_is("test")
+  answer = code.variable()
+  start = code.here()
+  write(edit code)
+
+  // Print it in base 16, with the letters a to p as digits.
+  code.store(answer)
+  for shift in reverse 0..8 {
+    code.load(answer)
+    code.shift_right(u16(4 * shift))
+    code.mask(:constant(15))
+    code.add(:constant(97))
+    code.print()
+  }
+
+  code.load(:constant(10))
+  code.print()
+  code.halt()
+
+  var bits = 0
+  for digit in printed_naively(code.finish(start))[0].bytes { bits = 16 * bits + digit - 'a' }
+  i32.wrap(bits)
+}
