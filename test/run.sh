@@ -2,4 +2,4 @@
 # Runs the built program, $PROGRAM, in an empty folder.
 set -e
 
-"$PROGRAM" | grep -q 'The Meridian'
+"$PROGRAM" | grep -q '^Tue 31 Dec'

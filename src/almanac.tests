@@ -1,0 +1,28 @@
+import ./samples
+
+fn pages(request: Request) -> List<Text> { samples.printed_naively(build(request)) }
+
+test "a month has a heading, a line for each day and a blank line" {
+  lines = pages(Request { year: 1957, month: 10 })
+  expect lines.size == 34 and lines[0] == "October 1957" and lines[33] == ""
+  expect lines[5].starts_with("Fri  4 Oct") and lines[32].starts_with("Thu 31 Oct")
+}
+
+test "February is longer in a leap year" {
+  (year, last_day) = each((1900, "Wed 28 Feb"), (2000, "Tue 29 Feb"), (1957, "Thu 28 Feb"))
+  lines = pages(Request { year, month: 2 })
+  expect lines[lines.size - 2].starts_with(last_day)
+}
+
+test "a year has every date once, in order" {
+  lines = pages(Request { year: 1956 })
+  dates = Date { year: 1956, month: 1, day: 1 }.through(Date { year: 1956, month: 12, day: 31 })
+  expect lines.size == 366 + 12 * 3
+  for n, date in dates {
+    weekday = "Sun Mon Tue Wed Thu Fri Sat".words().list()[n % 7]
+    month = time.month_names[date.month - 1]
+    expect lines[n + 3 * date.month - 1][..10]
+      == "{weekday}{"{date.day}".pad_start(3)} {month[..3]}"
+    expect lines[n + 3 * date.month - 2 - date.day] == "{month} 1956"
+  }
+}
