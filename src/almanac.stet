@@ -2,23 +2,27 @@
 import time { Date, Month }
 import ./builder { Builder, Operand }
 import ./program { Program }
+import ./sun { Place, Sun }
 import ./typing { Phrases, Typist, print_text }
 
 // The program's orbits are fitted to these two centuries.
 pub type Year = Int where 1900 <= it <= 2100
 
+pub const greenwich = Place { latitude: 51.48, longitude: 0.0, zone: 0.0 }
+
 // With no month, it covers the whole year.
-pub data Request { year: Year, month: Month? = none }
+pub data Request { year: Year, month: Month? = none, place: Place = greenwich }
 
 fn Request.first_day(self) -> Date { Date { year: @year, month: @month else 1, day: 1 } }
 
 const weekday_names: List<Text> = ["Mon", "Tue", "Wed", "Thu", "Fri", "Sat", "Sun"]
-const column_headings = "Date"
+const column_headings = "Date      " + sun.column_headings
 
 pub fn build(request: Request) -> Program {
   var code = Builder.new()
   typist = Typist.new(edit code)
   calendar = Calendar.new(edit code, request.first_day())
+  the_sun = Sun.new(edit code, request.place, request.first_day())
 
   code.routine_is("calendar")
   next_month = code.here()
@@ -27,6 +31,7 @@ pub fn build(request: Request) -> Program {
 
   next_day = code.here()
   calendar.print_date(edit code, typist)
+  the_sun.print_day(edit code, typist)
 
   code.routine_is("calendar")
   print_text(edit code, "\n")

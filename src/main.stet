@@ -3,18 +3,23 @@ import cli
 import time { Month }
 import ./almanac
 import ./emulator
+import ./sun
 
 // Runs an almanac program on an imaginary drum computer.
 data Options {
   year: almanac.Year = 1957,
-  month: Month?,  // tabulate just this month
+  month: Month?,                   // tabulate just this month
+  latitude: sun.Latitude = 51.48,  // degrees north
+  longitude: sun.Longitude = 0.0,  // degrees east
+  zone: sun.Zone = 0.0,            // hours that the clocks are ahead of Greenwich
 }
 
 Options is cli.Cli
 
 fn main() -> u8 {
   options = cli.read<Options>("drumrace") catch e { return cli.report(e) }
-  program = almanac.build(almanac.Request { year: options.year, month: options.month })
+  place = sun.Place { latitude: options.latitude, longitude: options.longitude, zone: options.zone }
+  program = almanac.build(almanac.Request { year: options.year, month: options.month, place })
   run = emulator.run(program.image(program.naive_layout()), _ => {})
   for line in run.lines { Console.print(line.text) }
   0

@@ -1,0 +1,42 @@
+// The mean motions of the sun and the moon, from Meeus, "Astronomical Algorithms", chapters 25
+// and 47. Dates are in days from the epoch, which is noon at Greenwich on 1 January 2000.
+import time { Date }
+import ./builder { Builder, Operand }
+import ./numerics { angle }
+
+// An angle that grows steadily. Both fields are in degrees.
+pub data Motion { at_epoch: F64, per_day: F64 }
+
+// Light takes eight minutes to arrive, so the sun seems to lag by this many degrees.
+const aberration = 0.00569
+
+pub const sun_longitude = Motion { at_epoch: 280.46646 - aberration, per_day: 0.98564736 }
+pub const sun_anomaly = Motion { at_epoch: 357.5291092, per_day: 0.98560028 }
+
+// Returns when a date begins, by a clock that's `zone` hours ahead of Greenwich.
+pub fn midnight(date: Date, zone: F64) -> F64 {
+  F64(time.days_between(Date { year: 2000, month: 1, day: 1 }, date)) - 0.5 - zone / 24.0
+}
+
+// A word on the drum that follows a Motion, a day at a time.
+pub type Dial { angle: Operand, per_day: F64 }
+
+pub fn Dial.new(edit code: Builder, motion: Motion, start: F64) -> Dial {
+  Dial {
+    angle: code.variable(numerics.angle_word(motion.at_epoch + motion.per_day * start)),
+    per_day: motion.per_day,
+  }
+}
+
+// Loads the angle as it will be after a fraction of a day.
+pub fn Dial.load_after(self, edit code: Builder, days: Operand) {
+  code.load(days)
+  code.multiply(angle(@per_day))
+  code.add(@angle)
+}
+
+pub fn Dial.advance(self, edit code: Builder) {
+  code.load(@angle)
+  code.add(angle(@per_day))
+  code.store(@angle)
+}
