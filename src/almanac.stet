@@ -1,6 +1,7 @@
 // The almanac program. It prints a page for each month, and a line for each day.
 import time { Date, Month }
 import ./builder { Builder, Operand }
+import ./moon { Moon }
 import ./program { Program }
 import ./sun { Place, Sun }
 import ./typing { Phrases, Typist, print_text }
@@ -16,13 +17,17 @@ pub data Request { year: Year, month: Month? = none, place: Place = greenwich }
 fn Request.first_day(self) -> Date { Date { year: @year, month: @month else 1, day: 1 } }
 
 const weekday_names: List<Text> = ["Mon", "Tue", "Wed", "Thu", "Fri", "Sat", "Sun"]
-const column_headings = "Date      " + sun.column_headings
+const column_headings = "Date      " + sun.column_headings + moon.column_headings
 
 pub fn build(request: Request) -> Program {
   var code = Builder.new()
   typist = Typist.new(edit code)
   calendar = Calendar.new(edit code, request.first_day())
   the_sun = Sun.new(edit code, request.place, request.first_day())
+  the_moon = Moon.new(edit code, request.place, request.first_day())
+
+  start = code.here()
+  the_moon.start(edit code)
 
   code.routine_is("calendar")
   next_month = code.here()
@@ -32,6 +37,7 @@ pub fn build(request: Request) -> Program {
   next_day = code.here()
   calendar.print_date(edit code, typist)
   the_sun.print_day(edit code, typist)
+  the_moon.print_day(edit code, typist)
 
   code.routine_is("calendar")
   print_text(edit code, "\n")
@@ -43,7 +49,7 @@ pub fn build(request: Request) -> Program {
   code.subtract(:constant(i32(request.month else 12)))
   code.land_at(code.if_negative(), next_month)
   code.halt()
-  code.finish(next_month)
+  code.finish(start)
 }
 
 // `day` counts from 1, but `month` and `weekday` count from 0.

@@ -8,10 +8,13 @@ import ./numerics { angle }
 pub data Motion { at_epoch: F64, per_day: F64 }
 
 // Light takes eight minutes to arrive, so the sun seems to lag by this many degrees.
-const aberration = 0.00569
+pub const aberration = 0.00569
 
 pub const sun_longitude = Motion { at_epoch: 280.46646 - aberration, per_day: 0.98564736 }
 pub const sun_anomaly = Motion { at_epoch: 357.5291092, per_day: 0.98560028 }
+pub const mean_elongation = Motion { at_epoch: 297.8501921, per_day: 12.190749114 }
+pub const moon_anomaly = Motion { at_epoch: 134.9633964, per_day: 13.064992950 }
+pub const moon_from_node = Motion { at_epoch: 93.2720950, per_day: 13.229350240 }
 
 // Returns when a date begins, by a clock that's `zone` hours ahead of Greenwich.
 pub fn midnight(date: Date, zone: F64) -> F64 {
