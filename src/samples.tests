@@ -79,3 +79,10 @@ pub fn evaluate(write: fn(edit Builder)) -> i32 {
   for digit in printed_naively(code.finish(start))[0].bytes { bits = 16 * bits + digit - 'a' }
   i32.wrap(bits)
 }
+
+// Runs a program, and adds up its waits.
+pub fn emulated_waiting(program: Program, layout: Layout) -> Int {
+  var waiting = 0
+  _ = emulator.run(program.image(layout), access => waiting += access.wait)
+  waiting
+}
