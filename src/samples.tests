@@ -86,3 +86,43 @@ pub fn emulated_waiting(program: Program, layout: Layout) -> Int {
   _ = emulator.run(program.image(layout), access => waiting += access.wait)
   waiting
 }
+
+pub fn tables_are_whole(program: Program, layout: Layout) -> Bool {
+  program.tables.all(table => {
+    base = Int(layout.addresses[table.first])
+    layout.addresses[table.first..table.first + table.size]
+      == List.filled_by(table.size, n => u16(base + n))
+  })
+}
+
+// Pads a program with unused numbers, until it leaves only this many vacancies on the drum.
+pub fn crowded(program: Program, vacancies: Size) -> Program {
+  padding = List.filled(drum.capacity - vacancies - program.size(), i32(0))
+  Program { ..program, numbers: program.numbers + padding }
+}
+
+// Prints a letter from each of two tables, 70 times. The first is longer than a track.
+pub fn two_tables() -> Program {
+  var code = Builder.new()
+  code.routine_is("letters")
+  long = code.indexed_table(List.filled_by(70, n => i32(48 + n)))
+  short = code.indexed_table([0x2b, 0x2d_0a])
+  left = code.variable(69)
+  top = code.here()
+  code.load(left)
+  code.set_index()
+  code.load(long)
+  code.print()
+  code.mask(:constant(1))
+  code.set_index()
+  code.load(short)
+  code.print()
+  code.load(left)
+  code.subtract(:constant(1))
+  code.store(left)
+  finished = code.if_negative()
+  code.go_to(top)
+  code.land(finished)
+  code.halt()
+  code.finish(top)
+}
