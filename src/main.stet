@@ -2,7 +2,9 @@
 import cli
 import time { Month }
 import ./almanac
+import ./anneal
 import ./emulator
+import ./profile { Profile }
 import ./sun
 
 // Runs an almanac program on an imaginary drum computer.
@@ -12,6 +14,8 @@ data Options {
   latitude: sun.Latitude = 51.48,  // degrees north
   longitude: sun.Longitude = 0.0,  // degrees east
   zone: sun.Zone = 0.0,            // hours that the clocks are ahead of Greenwich
+  moves: Size = 5_000_000,         // how many moves to try
+  seed: Int = 1,                   // for the annealer's random choices
 }
 
 Options is cli.Cli
@@ -20,7 +24,12 @@ fn main() -> u8 {
   options = cli.read<Options>("drumrace") catch e { return cli.report(e) }
   place = sun.Place { latitude: options.latitude, longitude: options.longitude, zone: options.zone }
   program = almanac.build(almanac.Request { year: options.year, month: options.month, place })
-  run = emulator.run(program.image(program.naive_layout()), _ => {})
+  annealed = anneal.anneal(program, Profile.of(program), options.moves, options.seed)
+  naive = emulator.run(program.image(program.naive_layout()), _ => {})
+  run = emulator.run(program.image(annealed.layout), _ => {})
   for line in run.lines { Console.print(line.text) }
+  Console.print(
+    "{program.size()} words: {naive.elapsed} word times, and {run.elapsed} once annealed"
+  )
   0
 }

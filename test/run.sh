@@ -2,4 +2,5 @@
 # Runs the built program, $PROGRAM, in an empty folder.
 set -e
 
-"$PROGRAM" | grep -q '^Tue 31 Dec'
+"$PROGRAM" > out
+grep -q '^Tue 31 Dec' out

@@ -1,0 +1,57 @@
+import ./almanac
+import ./builder { Builder }
+import ./samples
+
+// Anneals a program, checks everything that has to hold of the result, and returns its cost.
+fn checked_cost(program: Program, moves: Size, seed: Int) -> Int {
+  annealed = anneal(program, Profile.of(program), moves, seed)
+  expect annealed.cost == samples.emulated_waiting(program, annealed.layout)
+  expect annealed.cost <= samples.emulated_waiting(program, program.naive_layout())
+  expect annealed.stages.all(stage => annealed.cost <= stage.cost)
+  expect annealed.stages.sum(stage => stage.tried) == moves
+  expect Set.of(annealed.layout.addresses).size == drum.capacity
+  expect samples.tables_are_whole(program, annealed.layout)
+  expect samples.printed(program, annealed.layout) == samples.printed_naively(program)
+  annealed.cost
+}
+
+type FewMoves = Size where it <= 3000
+
+test "annealing does no harm, however full the drum is" (moves: FewMoves, seed: Int) {
+  sample = samples.two_tables()
+  _ = checked_cost(
+    each(sample, samples.crowded(sample, 0), samples.crowded(sample, 9)),
+    moves,
+    seed,
+  )
+}
+
+test "straight code with its own constants need never wait" {
+  var code = Builder.new()
+  code.routine_is("sum")
+  start = code.here()
+  for n in 0..3 { code.multiply(:constant(i32(n))) }
+  code.halt()
+  expect checked_cost(code.finish(start), 20_000, each(1, 2, 3)) == 0
+}
+
+test "a program of one instruction has nothing to move" {
+  var code = Builder.new()
+  code.routine_is("stop")
+  start = code.here()
+  code.halt()
+  program = code.finish(start)
+  expect anneal(program, Profile.of(program), 100, 1).cost == 0
+}
+
+test "a short annealing saves most of the almanac's waiting" {
+  program = almanac.build(almanac.Request { year: 1957, month: 2 })
+  naive = samples.emulated_waiting(program, program.naive_layout())
+  expect checked_cost(program, 100_000, 1) < naive / 3
+}
+
+test "a seed repeats its layout" {
+  program = samples.two_tables()
+  layouts = [5, 5, 6].map(seed => anneal(program, Profile.of(program), 500, seed).layout.addresses)
+  expect layouts[0] == layouts[1] and layouts[0] != layouts[2]
+}
