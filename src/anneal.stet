@@ -1,21 +1,25 @@
 // Simulated annealing. A move that saves waiting is always kept. One that adds waiting is kept now
 // and then, and less often as the temperature falls.
 import random { Rng }
-import ./drum { Sector }
+import ./drum
 import ./layout { Layout }
 import ./placement { Placement }
 import ./profile { Profile }
 import ./program { Program, Word }
+import ./shove { Direction, Shover }
 
 const stage_count = 40
 
 // Temperatures are in word times of waiting. They fall by a steady ratio, and these two are in
 // proportion to how often a typical link is taken.
-const hottest = 8.0
-const coldest = 0.01
+const hottest = 20.0
+const coldest = 0.05
 
-// A table's move costs as much as hundreds of others.
-const moves_per_table_move = 2000
+// This mix was tuned on the almanac. Most moves are of one word, since those are the cheapest.
+const moves_per_table_move = 500
+const moves_per_shove = 3
+const longest_shove = 24      // words
+const longest_loosening = 24  // sectors
 
 // `cost` is the running cost at the stage's end.
 pub data Stage { temperature: F64, tried: Size, kept: Size, cost: Int }
@@ -61,7 +65,7 @@ fn typical_count(profile: Profile) -> F64 {
 
 // `movable` has the words that are worth moving by themselves: those that the run used, and that
 // aren't in tables.
-type Annealer { placement: Placement, movable: List<Word>, rng: Rng }
+type Annealer { placement: Placement, movable: List<Word>, shover: Shover, rng: Rng }
 
 fn Annealer.new(program: Program, profile: Profile, seed: Int) -> Annealer {
   placement = Placement.new(program, profile)
@@ -71,7 +75,7 @@ fn Annealer.new(program: Program, profile: Profile, seed: Int) -> Annealer {
     link_count > 0 and not placement.is_in_table(word)
   })
 
-  Annealer { placement, movable, rng: random.new(seed) }
+  Annealer { placement, movable, shover: Shover.new(), rng: random.new(seed) }
 }
 
 fn Annealer.run_stage(edit self, program: Program, temperature: F64, moves: Size) -> Stage {
@@ -104,17 +108,21 @@ inline fn Annealer.accepts(edit self, rise: Int, temperature: F64) -> Bool {
   rise <= 0 or @rng.float() < (-F64(rise) / temperature).exp()
 }
 
-// Tucks a word in right after one that it follows, or right before one that it leads to.
+// Tucks a word in right after one that it follows, or right before one that it leads to. If it's
+// there already, it loosens the word by a few sectors.
 inline fn Annealer.move_a_word(edit self) {
   word = @movable[@rng.below(@movable.size)]
+  from = @placement.layout.sector_of(word)
   inward = @placement.links.inward(word)
   outward = @placement.links.outward(word)
   pick = @rng.below(inward.size + outward.size)
-  sector = if pick < inward.size {
-    inward[pick].earliest(@placement.layout)
+  (direction, to_tuck_in) = if pick < inward.size {
+    (Direction.later, drum.wait(from, inward[pick].earliest(@placement.layout)))
   } else {
-    outward[pick - inward.size].latest(@placement.layout)
+    (Direction.earlier, drum.wait(outward[pick - inward.size].latest(@placement.layout), from))
   }
 
-  @placement.move_word(word, sector, @rng.below(drum.tracks))
+  distance = if to_tuck_in > 0 { to_tuck_in } else { @rng.between(1, longest_loosening) }
+  reach = if @rng.below(moves_per_shove) == 0 { longest_shove } else { 1 }
+  @shover.shove(edit @placement, word, direction, distance, reach, @rng.below(drum.tracks))
 }

@@ -30,9 +30,9 @@ test "straight code with its own constants need never wait" {
   var code = Builder.new()
   code.routine_is("sum")
   start = code.here()
-  for n in 0..3 { code.multiply(:constant(i32(n))) }
+  for n in 0..40 { code.multiply(:constant(i32(n))) }
   code.halt()
-  expect checked_cost(code.finish(start), 20_000, each(1, 2, 3)) == 0
+  expect checked_cost(code.finish(start), 60_000, each(1, 2, 3)) == 0
 }
 
 test "a program of one instruction has nothing to move" {

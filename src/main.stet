@@ -14,7 +14,7 @@ data Options {
   latitude: sun.Latitude = 51.48,  // degrees north
   longitude: sun.Longitude = 0.0,  // degrees east
   zone: sun.Zone = 0.0,            // hours that the clocks are ahead of Greenwich
-  moves: Size = 5_000_000,         // how many moves to try
+  moves: Size = 10_000_000,        // how many moves to try
   seed: Int = 1,                   // for the annealer's random choices
 }
 

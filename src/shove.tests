@@ -1,0 +1,41 @@
+import ./builder { Builder }
+import ./profile { Profile }
+import ./program { Program }
+
+// Five instructions that each take three word times.
+fn chain() -> Program {
+  var code = Builder.new()
+  code.routine_is("chain")
+  start = code.here()
+  for _ in 0..4 { code.negate() }
+  code.halt()
+  code.finish(start)
+}
+
+// The chain starts with waits of 0, 2, 0 and 10.
+fn sectors_after(first: Word, direction: Direction, distance: Sector, reach: Size) -> List<Int> {
+  program = chain()
+  profile = Profile.of(program)
+  var placement = Placement.new(program, profile), shover = Shover.new()
+  for word, sector in [10, 13, 18, 21, 34] { placement.move_word(u16(word), sector, 0) }
+  shover.shove(edit placement, first, direction, distance, reach, 0)
+
+  expect placement.cost == profile.waiting(placement.layout)
+  expect shover.queue.is_empty() and shover.distances.all(left => left == 0)
+  List.filled_by(5, word => placement.layout.sector_of(u16(word)))
+}
+
+test "a shove goes on until the slack has used it up" {
+  expect sectors_after(0, :later, 2, 9) == [12, 15, 18, 21, 34]
+  expect sectors_after(0, :later, 5, 9) == [15, 18, 21, 24, 34]
+  expect sectors_after(4, :earlier, 11, 9) == [10, 13, 17, 20, 23]
+}
+
+test "a shove carries on past the end of the track" {
+  expect sectors_after(3, :earlier, 20, 9) == [56, 59, 62, 1, 34]
+}
+
+test "a shove stops at its reach" {
+  expect sectors_after(0, :later, 5, 1) == [15, 13, 18, 21, 34]
+  expect sectors_after(0, :later, 5, 3) == [15, 18, 21, 21, 34]
+}
