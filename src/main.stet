@@ -3,8 +3,8 @@ import cli
 import time { Month }
 import ./almanac
 import ./anneal
-import ./emulator
 import ./profile { Profile }
+import ./race { Race }
 import ./sun
 
 // Runs an almanac program on an imaginary drum computer.
@@ -25,11 +25,8 @@ fn main() -> u8 {
   place = sun.Place { latitude: options.latitude, longitude: options.longitude, zone: options.zone }
   program = almanac.build(almanac.Request { year: options.year, month: options.month, place })
   annealed = anneal.anneal(program, Profile.of(program), options.moves, options.seed)
-  naive = emulator.run(program.image(program.naive_layout()), _ => {})
-  run = emulator.run(program.image(annealed.layout), _ => {})
-  for line in run.lines { Console.print(line.text) }
-  Console.print(
-    "{program.size()} words: {naive.elapsed} word times, and {run.elapsed} once annealed"
-  )
+  race = Race.run(program, annealed.layout, annealed.cost)
+  for line in race.annealed.printout() { Console.print(line) }
+  Console.print("{race.naive.elapsed} word times, and {race.annealed.elapsed} once annealed")
   0
 }
