@@ -6,6 +6,7 @@ test "a month has a heading, a line for each day and a blank line" {
   lines = pages(Request { year: 1957, month: 10 })
   expect lines.size == 34 and lines[0] == "October 1957" and lines[33] == ""
   expect lines[5].starts_with("Fri  4 Oct") and lines[32].starts_with("Thu 31 Oct")
+  expect date_of(lines[5]) == "4 Oct" and lines.count(line => date_of(line) is not none) == 31
 }
 
 test "February is longer in a leap year" {

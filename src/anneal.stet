@@ -21,32 +21,32 @@ const moves_per_shove = 3
 const longest_shove = 24      // words
 const longest_loosening = 24  // sectors
 
-// `cost` is the running cost at the stage's end.
-pub data Stage { temperature: F64, tried: Size, kept: Size, cost: Int }
-pub data Annealed { layout: Layout, cost: Int, stages: List<Stage> }
+// Stages are numbered from 1, and `cost` is the running cost at the stage's end.
+pub data Stage { number: Size, temperature: F64, tried: Size, kept: Size, cost: Int }
+pub data Annealed { layout: Layout, cost: Int }
 
 // Returns the best layout that any stage ended with, or the naive one if that's better.
-pub fn anneal(program: Program, profile: Profile, moves: Size, seed: Int) -> Annealed {
+pub fn anneal<E>(
+  program: Program,
+  profile: Profile,
+  moves: Size,
+  seed: Int,
+  watch: fn(Stage) fails E,
+) -> Annealed {
   var annealer = Annealer.new(program, profile, seed)
-  var best = Annealed {
-    layout: annealer.placement.layout,
-    cost: annealer.placement.cost,
-    stages: [],
-  }
-
+  var best = Annealed { layout: annealer.placement.layout, cost: annealer.placement.cost }
   scale = typical_count(profile)
   for n in 0..stage_count {
     temperature = scale * hottest * (coldest / hottest).pow(F64(n) / F64(stage_count - 1))
-    share = moves / stage_count + Int(n < moves % stage_count)
-    stage = annealer.run_stage(program, temperature, share)
-    if stage.cost != profile.waiting(annealer.placement.layout) {
+    tried = moves / stage_count + Int(n < moves % stage_count)
+    kept = annealer.try_moves(program, temperature, tried)
+    cost = annealer.placement.cost
+    if cost != profile.waiting(annealer.placement.layout) {
       panic("the running cost differs from a full recalculation")
     }
 
-    best.stages.push(stage)
-    if stage.cost < best.cost {
-      (best.layout, best.cost) = (annealer.placement.layout, stage.cost)
-    }
+    if cost < best.cost { best = Annealed { layout: annealer.placement.layout, cost } }
+    watch(Stage { number: n + 1, temperature, tried, kept, cost })
   }
 
   best
@@ -78,11 +78,10 @@ fn Annealer.new(program: Program, profile: Profile, seed: Int) -> Annealer {
   Annealer { placement, movable, shover: Shover.new(), rng: random.new(seed) }
 }
 
-fn Annealer.run_stage(edit self, program: Program, temperature: F64, moves: Size) -> Stage {
+// Returns how many were kept.
+fn Annealer.try_moves(edit self, program: Program, temperature: F64, moves: Size) -> Size {
   // A program of one instruction never waits.
-  if @movable.is_empty() {
-    return Stage { temperature, tried: 0, kept: 0, cost: @placement.cost }
-  }
+  if @movable.is_empty() { return 0 }
 
   var kept = 0
   for n in 0..moves {
@@ -100,7 +99,7 @@ fn Annealer.run_stage(edit self, program: Program, temperature: F64, moves: Size
     }
   }
 
-  Stage { temperature, tried: moves, kept, cost: @placement.cost }
+  kept
 }
 
 // The Metropolis rule.

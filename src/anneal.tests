@@ -4,11 +4,12 @@ import ./samples
 
 // Anneals a program, checks everything that has to hold of the result, and returns its cost.
 fn checked_cost(program: Program, moves: Size, seed: Int) -> Int {
-  annealed = anneal(program, Profile.of(program), moves, seed)
+  var stages = List<Stage>()
+  annealed = anneal(program, Profile.of(program), moves, seed, stage => stages.push(stage))
   expect annealed.cost == samples.emulated_waiting(program, annealed.layout)
   expect annealed.cost <= samples.emulated_waiting(program, program.naive_layout())
-  expect annealed.stages.all(stage => annealed.cost <= stage.cost)
-  expect annealed.stages.sum(stage => stage.tried) == moves
+  expect stages.all(stage => annealed.cost <= stage.cost)
+  expect stages.sum(stage => stage.tried) == moves
   expect Set.of(annealed.layout.addresses).size == drum.capacity
   expect samples.tables_are_whole(program, annealed.layout)
   expect samples.printed(program, annealed.layout) == samples.printed_naively(program)
@@ -41,7 +42,7 @@ test "a program of one instruction has nothing to move" {
   start = code.here()
   code.halt()
   program = code.finish(start)
-  expect anneal(program, Profile.of(program), 100, 1).cost == 0
+  expect anneal(program, Profile.of(program), 100, 1, _ => {}).cost == 0
 }
 
 test "a short annealing saves most of the almanac's waiting" {
@@ -52,6 +53,7 @@ test "a short annealing saves most of the almanac's waiting" {
 
 test "a seed repeats its layout" {
   program = samples.two_tables()
-  layouts = [5, 5, 6].map(seed => anneal(program, Profile.of(program), 500, seed).layout.addresses)
+  layouts =
+    [5, 5, 6].map(seed => anneal(program, Profile.of(program), 500, seed, _ => {}).layout.addresses)
   expect layouts[0] == layouts[1] and layouts[0] != layouts[2]
 }

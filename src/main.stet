@@ -1,32 +1,58 @@
 // Races a program for a drum computer against itself, before and after its words are well placed.
 import cli
+import io
 import time { Month }
-import ./almanac
+import ./almanac { Request, greenwich }
 import ./anneal
 import ./profile { Profile }
 import ./race { Race }
-import ./sun
+import ./report
+import ./sun { Latitude, Longitude, Place, Zone }
 
-// Runs an almanac program on an imaginary drum computer.
+// Anneals an almanac program's layout on an imaginary drum computer, and races the naive layout.
 data Options {
-  year: almanac.Year = 1957,
-  month: Month?,                   // tabulate just this month
-  latitude: sun.Latitude = 51.48,  // degrees north
-  longitude: sun.Longitude = 0.0,  // degrees east
-  zone: sun.Zone = 0.0,            // hours that the clocks are ahead of Greenwich
-  moves: Size = 10_000_000,        // how many moves to try
-  seed: Int = 1,                   // for the annealer's random choices
+  year: almanac.Year = 1957,  // the year to tabulate
+  month: Month?,  // tabulate just this month
+  latitude: Latitude = greenwich.latitude,  // degrees north
+  longitude: Longitude = greenwich.longitude,  // degrees east
+  zone: Zone = greenwich.zone,  // hours that the clocks are ahead of Greenwich
+  moves: Size = 10_000_000,  // how many moves the annealer tries
+  seed: Int = 1,  // for the annealer's random choices
+  full: Bool,  // show the whole almanac, and not just its first page
 }
 
 Options is cli.Cli
 
+fn run(options: Options) {
+  place = Place { latitude: options.latitude, longitude: options.longitude, zone: options.zone }
+  request = Request { year: options.year, month: options.month, place }
+  program = almanac.build(request)
+  profile = Profile.of(program)
+  io.write_stdout(report.introduction(request, program, profile))
+
+  naive_cost = profile.waiting(program.naive_layout())
+  io.write_stdout(report.cooling_heading(naive_cost))
+  start = Clock.monotonic()
+  annealed = anneal.anneal(program, profile, options.moves, options.seed, stage => {
+    io.write_stdout(report.cooling_stage(stage, naive_cost))
+  })
+
+  io.write_stdout(report.cooling_summary(options.moves, Clock.monotonic() - start, annealed.cost))
+
+  race = Race.run(program, annealed.layout, annealed.cost)
+  io.write_stdout(report.almanac_pages(race, options.full))
+  io.write_stdout(report.race_chart(race))
+}
+
 fn main() -> u8 {
   options = cli.read<Options>("drumrace") catch e { return cli.report(e) }
-  place = sun.Place { latitude: options.latitude, longitude: options.longitude, zone: options.zone }
-  program = almanac.build(almanac.Request { year: options.year, month: options.month, place })
-  annealed = anneal.anneal(program, Profile.of(program), options.moves, options.seed)
-  race = Race.run(program, annealed.layout, annealed.cost)
-  for line in race.annealed.printout() { Console.print(line) }
-  Console.print("{race.naive.elapsed} word times, and {race.annealed.elapsed} once annealed")
+  run(options) catch failure {
+    return match failure {
+      io.Error(e) if e.reason is :closed => 141  // The reader has left, as `head` does.
+      io.Error(e) => io.report(1, "drumrace: output was lost: {e}")
+      else => panic("the almanac program has a bug: {failure}")
+    }
+  }
+
   0
 }
