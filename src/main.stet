@@ -4,6 +4,7 @@ import io
 import time { Month }
 import ./almanac { Request, greenwich }
 import ./anneal
+import ./breakdown { breakdown }
 import ./profile { Profile }
 import ./race { Race }
 import ./report
@@ -42,6 +43,7 @@ fn run(options: Options) {
   race = Race.run(program, annealed.layout, annealed.cost)
   io.write_stdout(report.almanac_pages(race, options.full))
   io.write_stdout(report.race_chart(race))
+  io.write_stdout(breakdown(program, race))
 }
 
 fn main() -> u8 {

@@ -13,6 +13,7 @@ test "the annealed layout wins the race" with scenarios {
       "  Tue  8 Oct  05:38  06:12  17:23  17:56  11:11 100% (######) FULL MOON 21:44\n",
       "  Both layouts printed the same 34 lines.\n",
       "  The annealed layout is ",
+      "WHERE THE REVOLUTIONS WENT\n",
     ] {
       expect result.stdout.contains(wanted)
     }
