@@ -1,6 +1,36 @@
 #!/bin/sh
-# Runs the built program, $PROGRAM, in an empty folder.
+# Runs the built program, $PROGRAM, at its real size: ten million moves on a whole year's almanac.
 set -e
 
-"$PROGRAM" --full > out
-grep -q '^  Tue 31 Dec' out
+started=$(date +%s)
+"$PROGRAM" --full > annealed
+took=$(($(date +%s) - started))
+echo "the default run took $took s"
+[ "$took" -le 30 ]
+
+grep -q '^  Tried 10,000,000 moves' annealed
+grep -q '^  Both layouts printed the same 401 lines\.$' annealed
+
+# The annealed layout reaches about 3.58 times the naive one's speed. Single moves stop short of 3.52.
+awk '/times as fast/ { ratio = $5 } END { exit !(ratio >= 3.52) }' annealed
+
+# The almanac is the same as in a run where nothing is moved.
+"$PROGRAM" --full --moves 0 > unmoved
+grep -q "It's a dead heat" unmoved
+for run in annealed unmoved; do
+  sed -n '/^THE ALMANAC/,/^THE RACE/p' "$run" > "$run.pages"
+done
+cmp annealed.pages unmoved.pages
+[ "$(grep -c '%' annealed.pages)" -eq 365 ]
+
+# The ends of every range work.
+"$PROGRAM" --year 1900 --latitude 90 --longitude 180 --zone -12 --moves 100000 > /dev/null
+"$PROGRAM" --year 2100 --latitude -90 --longitude -180 --zone 14 --moves 100000 > /dev/null
+
+# Output that can't be written is reported.
+if [ -w /dev/full ]; then
+  code=0
+  "$PROGRAM" --moves 0 > /dev/full 2> errors || code=$?
+  [ "$code" -eq 1 ]
+  grep -q 'output was lost' errors
+fi
