@@ -91,7 +91,7 @@ fn Annealer.try_moves(edit self, program: Program, temperature: F64, moves: Size
       @move_a_word()
     }
 
-    if @accepts(@placement.rise(), temperature) {
+    if @placement.has_moved() and @accepts(@placement.rise(), temperature) {
       @placement.keep()
       kept += 1
     } else {

@@ -57,3 +57,12 @@ test "a seed repeats its layout" {
     [5, 5, 6].map(seed => anneal(program, Profile.of(program), 500, seed, _ => {}).layout.addresses)
   expect layouts[0] == layouts[1] and layouts[0] != layouts[2]
 }
+
+test "a rise is accepted less often as it outgrows the temperature" {
+  program = samples.countdown()
+  var annealer = Annealer.new(program, Profile.of(program), 1)
+  (rise, expected) = each((-5, 1000), (0, 1000), (100, 368), (300, 50), (5000, 0))
+  var accepted = 0
+  for _ in 0..1000 { accepted += Int(annealer.accepts(rise, 100.0)) }
+  expect (accepted - expected).abs() <= min(expected, 1000 - expected) / 3
+}

@@ -41,6 +41,9 @@ pub inline fn Placement.is_in_table(self, word: Word) -> Bool { @is_table_word[w
 // Returns how much the moves since the last `keep` have added to the cost.
 pub inline fn Placement.rise(self) -> Int { @cost - @kept_cost }
 
+// A move that was blocked leaves nothing to keep.
+pub inline fn Placement.has_moved(self) -> Bool { not @swaps.is_empty() }
+
 pub inline fn Placement.keep(edit self) {
   @kept_cost = @cost
   @swaps.clear()

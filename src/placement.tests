@@ -64,7 +64,8 @@ test "a table can't run into another, or off the drum" {
   var placement = Placement.new(program, Profile.of(program))
   placement.move_table(program.tables[0], each(u16(14), 84, 4027))
   expect placement.layout.addresses == program.naive_layout().addresses
+    and not placement.has_moved()
 
   placement.move_table(program.tables[0], 4026)
-  expect placement.layout.addresses[82] == 4095
+  expect placement.layout.addresses[82] == 4095 and placement.has_moved()
 }
