@@ -24,9 +24,9 @@ pub table Op  | operand: OperandKind | time: u8 {
   set_index   | :unused              | 1  // copies the accumulator to the index register
   if_negative | :code                | 1  // goes to the operand, in place of the successor
   if_zero     | :code                | 1
-  call        | :code                | 1  // goes to the successor, with the operand in the link register
+  call        | :code                | 1  // puts the operand in the link register
   resume      | :unused              | 1  // goes to the address in the link register
-  print       | :unused              | 8  // prints the accumulator's bytes, highest first, except for zeros
+  print       | :unused              | 8  // prints the accumulator's nonzero bytes, highest first
   halt        | :unused              | 0
 }
 

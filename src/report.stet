@@ -14,13 +14,17 @@ pub fn introduction(request: Request, program: Program, profile: Profile) -> Tex
   north = "{place.latitude.abs()}°{if place.latitude < 0.0 { "S" } else { "N" }}"
   east = "{place.longitude.abs()}°{if place.longitude < 0.0 { "W" } else { "E" }}"
   zone = "GMT{if place.zone < 0.0 { "-" } else { "+" }}{place.zone.abs()}"
-  accesses = 1 + profile.transitions.sum(step => step.count)
+  revolution = drum.word_time * drum.sectors
+  words = program.size().with_noun("word")
+  instructions = program.code.size.with_noun("instruction")
+  accesses = (1 + profile.transitions.sum(step => step.count)).with_commas()
+  steps = profile.transitions.size.with_commas()
   """
     THE MERIDIAN DRUM COMPUTER
-      {drum.tracks} tracks of {drum.sectors} words, and a revolution every {drum.word_time * drum.sectors}
+      {drum.tracks} tracks of {drum.sectors} words, and a revolution every {revolution}
       Program: an almanac for {request.year} at {north} {east}, {zone}
-      {program.size().with_commas()} words, with {program.code.size.with_commas()} instructions and {program.tables.size} indexed tables
-      A run goes to the drum {accesses.with_commas()} times, by {profile.transitions.size.with_commas()} different steps from word to word.
+      {words}, with {instructions} and {program.tables.size} indexed tables
+      Profile: {accesses} visits to the drum, by {steps} different steps
 
     """
 }
