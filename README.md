@@ -1,6 +1,28 @@
 # drumrace
 
-Anneals the placement of a program on an imaginary 1950s computer's drum, and races it against the naive layout. It's still being built.
+On a drum computer, a word that has just passed the head costs a whole revolution of waiting. This command shows how much careful placement recovers. It builds an almanac program of 3,598 words for an imaginary 1950s machine, profiles a run, and anneals where each instruction, operand and table goes. Then it races that layout against the naive one, and reports where the revolutions went.
+
+    stet build -o tmp/drumrace
+    tmp/drumrace
+    tmp/drumrace --year 1969 --month 7 --latitude 28.6 --longitude -80.6 --zone -4
+    tmp/drumrace --moves 50000000 --seed 7 --full
+
+By default it tabulates 1957 at Greenwich, and tries ten million moves, which takes two or three seconds. `--help` lists the options. Here's part of what it prints:
+
+      Tue  1 Jan  07:26  08:06  16:02  16:42  07:56   1% (......) NEW MOON 02:14
+      ...
+      1:03:13  naive     ███████████▍                            | 13 Apr
+               annealed  ████████████████████████████████████████| finished
+      ...
+      By cause                         naive  annealed  █ still spent  ░ recovered
+        working                       95,093    95,093  █████▋
+        waiting for an instruction   435,675    76,408  ████▌░░░░░░░░░░░░░░░░░░░░░
+        waiting for a constant       119,278    14,554  ▉░░░░░░░
+        waiting for a variable       189,778    44,523  ██▋░░░░░░░░░
+        waiting for a table entry      8,484     6,536  ▍
+        in all                       848,308   237,114
+
+Some waiting can't be placed away. A number that's stored and then needed again has to come round first, and a long table's entries are all over the track.
 
 ## The machine
 The Meridian's drum has 64 tracks of 64 words, with a head for each track. A word passes in 250 µs, which is one *word time*, so a revolution takes 16 ms. Words have 32 bits, and arithmetic wraps.
@@ -19,3 +41,25 @@ An instruction has an operation (7 bits, numbered from 1 in the order below), an
 | call, resume | 1 | Puts the operand in the link register, or goes to the address that's there |
 | print | 8 | Sends the accumulator's nonzero bytes to a buffered printer, highest first |
 | halt | 0 | |
+
+## The annealer
+The naive layout has the instructions at consecutive addresses, in the order they were written, and then the numbers. A layout's cost is each wait times how often the profile saw it. There are three kinds of move, and each is priced from just the waits next to the words that it moves.
+- A word is tucked in right after one that it follows, or right before one that it leads to.
+- The same, but shoving along any neighbors that would then be missed, up to 24 words in all.
+- A table moves as one block of consecutive addresses, and the words in its way step to another track.
+
+The temperature falls by a steady ratio through 40 stages, and the best layout at the end of any stage is raced.
+
+## What's proved, and what isn't
+**Proved:**
+- No two words share a position, in any layout, even partway through a move. Loading the drum puts each word at its own position. Rewriting the addresses inside the instructions is only tested.
+- The formula for a wait gives the first moment that the sector arrives. The emulator's use of it is only tested.
+- An instruction decodes to what was encoded.
+- Rounding a column of times to whole revolutions leaves each less than one out, and their sum is the rounded total. Sharing the time among the rows is only tested.
+
+**Checked on every run,** which stops if one fails: both layouts print the same almanac, the running cost equals a full recalculation after each stage, that cost equals the waiting in the race, and no index leaves its table.
+
+**Only tested:**
+- The running cost is right after every single move and undo, and tables stay in one piece, even on a full drum.
+- The emulator's timings match a separate machine that turns the drum one word at a time, on generated programs and on both layouts of a month's almanac.
+- Up to 55° from the equator, the sun's times are within a minute of another formula's. Nearer the poles, the sun is within 0.2° of the right altitude at the printed time. The moon's quarters are within three minutes of another series.
