@@ -55,7 +55,7 @@ pub fn build(request: Request) -> Program {
 // Returns the date that a day's line starts with, such as "4 Oct", or none for any other line.
 pub fn date_of(line: Str) -> Text? {
   if not weekday_names.any(name => line.starts_with(name)) { return none }
-  line[3..10].trim()
+  (try line.slice(3, 10)).trim()
 }
 
 // `day` counts from 1, but `month` and `weekday` count from 0.

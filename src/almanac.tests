@@ -27,3 +27,5 @@ test "a year has every date once, in order" {
     expect lines[n + 3 * date.month - 2 - date.day] == "{month} 1956"
   }
 }
+
+expect date_of("Fri") is none
