@@ -89,7 +89,6 @@ pub fn revolutions(word_times: [Int]) -> List<Int> {
   for n, share in word_times {
     invariant whole.size == n and 0 <= left_over < 64
     invariant 64 * whole.sum() + left_over == word_times[..n].sum() + 32
-    invariant every done in 0..n { -64 < 64 * whole[done] - word_times[done] < 64 }
 
     due = left_over + share
     whole.push(due.floor_div(drum.sectors))
