@@ -1,6 +1,8 @@
 import ./almanac
 import ./builder { Builder }
+import ./plain_annealer { Outcome }
 import ./samples
+import ./sun { Place }
 
 // Anneals a program, checks everything that has to hold of the result, and returns its cost.
 fn checked_cost(program: Program, moves: Size, seed: Int) -> Int {
@@ -25,6 +27,27 @@ test "annealing does no harm, however full the drum is" (moves: FewMoves, seed: 
     moves,
     seed,
   )
+}
+
+fn expect_the_plain_outcome(program: Program, moves: Size, seed: Int) {
+  profile = Profile.of(program)
+  var stages = List<(Int, Int)>()
+  fast = anneal(program, profile, moves, seed, stage => stages.push((stage.kept, stage.cost)))
+  expect Outcome { stages, addresses: fast.layout.addresses, cost: fast.cost }
+    == plain_annealer.anneal(program, profile, moves, seed)
+}
+
+test "a generated program anneals just as it does plainly" (moves: FewMoves, seed: Int) {
+  tangle = samples.tangle(seed)
+  program = each(tangle, samples.crowded(tangle, 0), samples.crowded(tangle, 70))
+  expect_the_plain_outcome(program, moves, seed)
+}
+
+test "so does the almanac" {
+  set_time_limit(120s)
+  place = each(almanac.greenwich, Place { latitude: -78.0, longitude: 166.7, zone: 12.0 })
+  program = almanac.build(almanac.Request { year: 2024, month: 8, place })
+  expect_the_plain_outcome(program, 40_000, -7)
 }
 
 test "straight code with its own constants need never wait" {

@@ -126,3 +126,50 @@ pub fn two_tables() -> Program {
   code.halt()
   code.finish(top)
 }
+
+// Writes a loop of random instructions, which share a few variables, tables and a subroutine.
+pub fn tangle(seed: Int) -> Program {
+  var code = Builder.new(), rng = random.new(seed)
+  code.routine_is("tangle")
+  variables = List.filled_by(rng.between(1, 8), n => code.variable(i32(n)))
+  tables = List.filled_by(rng.below(4), _ => {
+    code.indexed_table(List.filled_by(rng.between(16, 90), n => i32(n)))
+  })
+
+  subroutine = code.subroutine()
+  code.add(variables[0])
+  code.resume()
+
+  left = code.variable(i32(rng.below(20)))
+  top = code.here()
+  for _ in 0..rng.below(60) {
+    variable = variables[rng.below(variables.size)]
+    match rng.below(9) {
+      0 => code.store(variable)
+      1 => code.add(variable)
+      2 => code.multiply(:constant(i32.wrap(rng.next())))
+      3 => code.call(subroutine)
+      4 => {
+        skipped = code.if_negative()
+        code.subtract(variable)
+        code.land(skipped)
+      }
+      5 => if rng.choice(tables) is some(table) {
+        code.load(left)
+        code.mask(:constant(15))
+        code.set_index()
+        code.load(table)
+      }
+      else => code.add(:constant(i32.wrap(rng.next())))
+    }
+  }
+
+  code.load(left)
+  code.subtract(:constant(1))
+  code.store(left)
+  finished = code.if_negative()
+  code.go_to(top)
+  code.land(finished)
+  code.halt()
+  code.finish(top)
+}

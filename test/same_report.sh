@@ -1,0 +1,16 @@
+#!/bin/sh
+# The same options give the same report. These are the checksums of the untuned program's reports.
+set -e
+
+check() {
+  wanted=$1
+  shift
+  "$PROGRAM" "$@" > report
+  got=$(sed 's/ in [0-9.]* s\./ in some time./' report | cksum)
+  [ "$got" = "$wanted" ] || { echo "the report has changed for: $*"; exit 1; }
+}
+
+check '2339108630 33726' --full
+check '436604334 6792' --year 2100 --latitude -90 --longitude -180 --zone 14 --moves 1000000 --seed -3
+check '2571341699 6875' --year 1969 --month 7 --latitude 28.6 --longitude -80.6 --zone -4 \
+  --moves 999999 --seed 7
