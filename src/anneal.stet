@@ -1,12 +1,12 @@
 // Simulated annealing. A move that saves waiting is always kept. One that adds waiting is kept now
 // and then, and less often as the temperature falls.
-import random { Rng }
+import hint
+import ./draws { Draws }
 import ./drum
 import ./layout { Layout }
-import ./placement { Placement }
+import ./placement { Placement, longest_shove }
 import ./profile { Profile }
-import ./program { Program, Word }
-import ./shove { Direction, Shover }
+import ./program { Program }
 
 const stage_count = 40
 
@@ -18,7 +18,6 @@ const coldest = 0.05
 // This mix was tuned on the almanac. Most moves are of one word, since those are the cheapest.
 const moves_per_table_move = 500
 const moves_per_shove = 3
-const longest_shove = 24      // words
 const longest_loosening = 24  // sectors
 
 // Stages are numbered from 1, and `cost` is the running cost at the stage's end.
@@ -63,65 +62,110 @@ fn typical_count(profile: Profile) -> F64 {
   if total == 0.0 { 1.0 } else { squares / total }
 }
 
-// `movable` has the words that are worth moving by themselves: those that the run used, and that
-// aren't in tables.
-type Annealer { placement: Placement, movable: List<Word>, shover: Shover, rng: Rng }
+type Annealer { placement: Placement, draws: Draws }
 
 fn Annealer.new(program: Program, profile: Profile, seed: Int) -> Annealer {
-  placement = Placement.new(program, profile)
-  words: List<Word> = List.filled_by(program.size(), word => u16(word))
-  movable = words.filter(word => {
-    link_count = placement.links.inward(word).size + placement.links.outward(word).size
-    link_count > 0 and not placement.is_in_table(word)
-  })
-
-  Annealer { placement, movable, shover: Shover.new(), rng: random.new(seed) }
+  Annealer { placement: Placement.new(program, profile), draws: Draws.new(seed) }
 }
 
 // Returns how many were kept.
 fn Annealer.try_moves(edit self, program: Program, temperature: F64, moves: Size) -> Size {
   // A program of one instruction never waits.
-  if @movable.is_empty() { return 0 }
+  if @placement.links.movable.is_empty() { return 0 }
+  if program.tables.is_empty() { return @move_words(temperature, moves) }
 
   var kept = 0
-  for n in 0..moves {
-    if n % moves_per_table_move == 0 and @rng.choice(program.tables) is some(table) {
-      @placement.move_table(table, u16(@rng.below(drum.capacity - table.size + 1)))
-    } else {
-      @move_a_word()
-    }
-
-    if @placement.has_moved() and @accepts(@placement.rise(), temperature) {
-      @placement.keep()
-      kept += 1
-    } else {
-      @placement.undo()
-    }
+  for done in 0..moves by moves_per_table_move {
+    table = program.tables[@draws.below(program.tables.size)]
+    base = u16(@draws.below(drum.capacity - table.size + 1))
+    kept += Int(@placement.try_table(table, base, rise => accepts(edit @draws, rise, temperature)))
+    kept += @move_words(temperature, min(moves - done, moves_per_table_move) - 1)
   }
 
   kept
 }
 
+simd fn Annealer.move_words(edit self, temperature: F64, moves: Size) -> Size {
+  var kept = 0
+  for _ in 0..moves { kept += Int(@move_a_word(temperature)) }
+  kept
+}
+
 // The Metropolis rule.
-inline fn Annealer.accepts(edit self, rise: Int, temperature: F64) -> Bool {
-  rise <= 0 or @rng.float() < (-F64(rise) / temperature).exp()
+inline fn accepts(edit draws: Draws, rise: Int, temperature: F64) -> Bool {
+  rise <= 0 or is_lucky(draws.next(), F64(rise), temperature)
+}
+
+// Returns whether a fraction that's made of the top 53 bits is below e^(-rise / temperature).
+inline fn is_lucky(bits: u64, rise: F64, temperature: F64) -> Bool {
+  // Each leading zero halves the least that the fraction can be, and each 0.7 temperatures more
+  // than halves the chance. That settles nearly every case without the exponential.
+  zeros = bits.leading_zeros()
+  if rise > 0.7 * temperature * F64(zeros + 1) and zeros < 53 { return false }
+  F64(bits >> 11).ldexp(-53) < (-rise / temperature).exp()
 }
 
 // Tucks a word in right after one that it follows, or right before one that it leads to. If it's
-// there already, it loosens the word by a few sectors.
-inline fn Annealer.move_a_word(edit self) {
-  word = @movable[@rng.below(@movable.size)]
-  from = @placement.layout.sector_of(word)
-  inward = @placement.links.inward(word)
-  outward = @placement.links.outward(word)
-  pick = @rng.below(inward.size + outward.size)
-  (direction, to_tuck_in) = if pick < inward.size {
-    (Direction.later, drum.wait(from, inward[pick].earliest(@placement.layout)))
-  } else {
-    (Direction.earlier, drum.wait(outward[pick - inward.size].latest(@placement.layout), from))
+// there already, it loosens the word by a few sectors. Returns whether the move was kept.
+inline fn Annealer.move_a_word(edit self, temperature: F64) -> Bool {
+  word = @placement.links.movable[@draws.below(@placement.links.movable.size)]
+  (link, is_inward) = @placement.links.pick(word, count => @draws.below(count))
+  from = @placement.sector_of(word)
+  sign = 2 * Int(is_inward) - 1
+  to_tuck_in = drum.wrap(sign * (@placement.sector_of(link.other) + link.offset - from))
+  is_tucked_in = to_tuck_in == 0
+  loosening = 1 + @draws.below_if(is_tucked_in, longest_loosening)
+  distance = to_tuck_in + Int(is_tucked_in) * loosening
+  is_shove = @draws.below(moves_per_shove) == 0
+  track = @draws.below(drum.tracks)
+
+  to = drum.wrap(from + sign * distance)
+  if not is_shove and @placement.has_room(to) {
+    return @placement.try_vacancy(word, to, rise => accepts(edit @draws, rise, temperature))
   }
 
-  distance = if to_tuck_in > 0 { to_tuck_in } else { @rng.between(1, longest_loosening) }
-  reach = if @rng.below(moves_per_shove) == 0 { longest_shove } else { 1 }
-  @shover.shove(edit @placement, word, direction, distance, reach, @rng.below(drum.tracks))
+  reach = if is_shove { longest_shove } else { 1 }
+  if is_inward {
+    @shove_later(word, distance, reach, track, temperature)
+  } else {
+    @shove_earlier(word, distance, reach, track, temperature)
+  }
+}
+
+simd fn Annealer.shove_later(
+  edit self,
+  word: program.Word,
+  distance: drum.Sector,
+  reach: placement.Reach,
+  track: drum.Track,
+  temperature: F64,
+) -> Bool {
+  hint.no_inline()
+  @placement.try_shove(
+    word,
+    :later,
+    distance,
+    reach,
+    track,
+    rise => accepts(edit @draws, rise, temperature),
+  )
+}
+
+simd fn Annealer.shove_earlier(
+  edit self,
+  word: program.Word,
+  distance: drum.Sector,
+  reach: placement.Reach,
+  track: drum.Track,
+  temperature: F64,
+) -> Bool {
+  hint.no_inline()
+  @placement.try_shove(
+    word,
+    :earlier,
+    distance,
+    reach,
+    track,
+    rise => accepts(edit @draws, rise, temperature),
+  )
 }

@@ -86,6 +86,17 @@ test "a rise is accepted less often as it outgrows the temperature" {
   var annealer = Annealer.new(program, Profile.of(program), 1)
   (rise, expected) = each((-5, 1000), (0, 1000), (100, 368), (300, 50), (5000, 0))
   var accepted = 0
-  for _ in 0..1000 { accepted += Int(annealer.accepts(rise, 100.0)) }
+  for _ in 0..1000 { accepted += Int(accepts(edit annealer.draws, rise, 100.0)) }
   expect (accepted - expected).abs() <= min(expected, 1000 - expected) / 3
+}
+
+test "the shortcut never changes the Metropolis rule's answer" {
+  for zeros in 0..64 {
+    for bits in [u64(0), u64(1) << (63 - zeros), u64.max_value() >> zeros] {
+      for rise in 1..500 {
+        fraction = F64(bits >> 11) / F64(1 << 53)
+        expect is_lucky(bits, F64(rise), 10.0) == (fraction < (-F64(rise) / 10.0).exp())
+      }
+    }
+  }
 }

@@ -22,6 +22,9 @@ pub inline fn sector_of(at: Address) -> Sector { Int(at) % sectors }
 
 pub inline fn track_of(at: Address) -> Track { Int(at) / sectors }
 
+// Returns the sector that's this many on from sector 0, or back from it.
+pub inline fn wrap(count: Int) -> Sector { count & (sectors - 1) }
+
 // Returns how many word times pass, from `now`, until `sector` arrives at the heads.
 pub inline fn wait(now: Size, sector: Sector) -> Sector {
   // The sector has arrived after that wait, and no shorter wait would do.

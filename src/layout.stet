@@ -48,6 +48,8 @@ pub inline fn Layout.vacancy(self, sector: Sector) -> Address? {
   if tracks == 0 { none } else { drum.address(tracks.trailing_zeros(), sector) }
 }
 
+pub inline fn Layout.vacancy_count(self, sector: Sector) -> Size { @vacancies[sector].count_ones() }
+
 pub inline fn Layout.swap(edit self, a: Address, b: Address) {
   // The two words trade places, and no other word moves.
   claim @occupants[a] == (old @occupants)[b] and @occupants[b] == (old @occupants)[a]

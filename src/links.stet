@@ -2,78 +2,139 @@
 //
 // A *piece* is a table, or a word that isn't in one, and goes by its first word. A *link* is a
 // transition between two pieces.
+//
+// The run leaves a word as often as it arrives, so a word's links pair off into *passages*. Moving
+// the word lengthens one of a passage's waits by as much as it shortens the other. So the cost only
+// changes where a wait wraps round, and then by whole revolutions.
+part linking
+
+import hint
 import ./drum { Sector, capacity }
-import ./layout { Layout }
 import ./profile { Profile }
 import ./program { Program, Word }
 
-// There's no wait when the later piece is `lead` sectors after the earlier one.
-pub data Link { other: Word, lead: u8, count: u32 }
+// Where a word is while a move is tried, and how far a shove has to take it.
+pub data Spot { sector: SmallSector, distance: SmallSector = 0 }
+pub type SmallSector = u8 where it < drum.sectors
+pub type Spots = [Spot; capacity]
 
-// Piece n's inward links start at `starts[2n]`, and its outward ones at `starts[2n + 1]`.
-pub type Links { links: List<Link>, starts: List<u32> } where starts.size == 2 * capacity + 1
+// There's no wait when a word is `offset` sectors after the other end of one of its links.
+pub data Link { other: Word, offset: i8 }
 
-pub fn Links.new(program: Program, profile: Profile) -> Links {
-  var piece_of: List<Word> = List.filled_by(capacity, word => u16(word))
-  for table in program.tables {
-    piece_of[table.first..table.first + table.size].fill(table.first)
-  }
+// The run comes from `before`, and goes on to `after`, `count` times. There's no wait when each of
+// the three words is its lead after the last.
+pub data Passage { before: Word, after: Word, lead_in: u8, lead_out: u8, count: u16 }
 
-  // Entries of a table that are a whole track apart share a link.
-  var counts = Map<(Word, Word, u8), Int>()
-  for step in profile.transitions {
-    (from, to) = (piece_of[step.from], piece_of[step.to])
-    lead = (Int(step.from - from) + step.gap - (step.to - to)).floor_mod(drum.sectors)
-
-    // No move changes the wait between a piece and itself.
-    if from != to { counts.get_or_insert((from, to, u8(lead)), 0) += step.count }
-  }
-
-  var groups = List.filled(2 * capacity, List<Link>())
-  for (from, to, lead), count in counts {
-    groups[2 * to].push(Link { other: from, lead, count: u32(count) })
-    groups[2 * from + 1].push(Link { other: to, lead, count: u32(count) })
-  }
-
-  var links = List<Link>(), starts: List<u32> = [0]
-  for group in groups {
-    links.extend(group)
-    starts.push(u32(links.size))
-  }
-
-  Links { links, starts }
+pub inline fn Passage.wait_before(self, spots: Spots, at: Sector) -> Sector {
+  drum.wrap(at - spots[@before].sector - @lead_in)
 }
 
-pub inline fn Links.inward(self, piece: Word) -> [Link] {
-  @links[@starts[2 * piece]..@starts[2 * piece + 1]]
+pub inline fn Passage.wait_after(self, spots: Spots, at: Sector) -> Sector {
+  drum.wrap(Int(spots[@after].sector) - at - @lead_out)
 }
 
-pub inline fn Links.outward(self, piece: Word) -> [Link] {
-  @links[@starts[2 * piece + 1]..@starts[2 * piece + 2]]
+// Returns how much the waiting would grow if the word in the middle were `shift` sectors later.
+inline fn Passage.price(self, spots: Spots, at: Sector, shift: Sector) -> Int {
+  lost = (@wait_after(spots, at) - shift) & drum.sectors
+  saved = (@wait_before(spots, at) + shift) & drum.sectors
+  @count * (lost - saved)
 }
 
-// Returns the first sector that's in time to follow the other end of an inward link.
-pub inline fn Link.earliest(self, layout: Layout) -> Sector {
-  (layout.sector_of(@other) + @lead) % drum.sectors
+// Four words in five have one passage, and nearly all the rest have at most this many.
+const usual_passages = 3
+
+// A piece that one passage can't describe. Its usual passages are padded with empty ones, so that
+// the loop over them is never mispredicted. A word's links start at `first_link`, inward ones
+// first.
+type Junction {
+  usual: [Passage; usual_passages],
+  first_link: u32,
+  inward_links: u16,
+  link_count: u16,
+  unusual: u16?,
 }
 
-// Returns the last sector that's in time to precede the other end of an outward link.
-pub inline fn Link.latest(self, layout: Layout) -> Sector {
-  (layout.sector_of(@other) - @lead).floor_mod(drum.sectors)
+// What only a few junctions have. `drift` is how much oftener its passages enter than they leave.
+type Unusual { passages: List<Passage>, drift: Int, tolls: List<Size> }
+
+// All the links from one piece to another, where either is a table. There may be one for each lead,
+// so their waiting is tabulated by how many sectors `to` is after `from`.
+type Toll { from: Word, to: Word, waiting: [Int; drum.sectors] }
+
+// `junction_numbers` count from 1. A piece that has 0 there has its passage in `sole`. `movable`
+// has the words that are worth moving by themselves: those that the run used, outside tables.
+pub type Links {
+  sole: [Passage; capacity],
+  junction_numbers: [u16; capacity],
+  junctions: List<Junction> = [],
+  unusual: List<Unusual> = [],
+  tolls: List<Toll> = [],
+  links: List<Link> = [],
+  pub readonly movable: List<Word> = [],
 }
 
-// Returns how much the waiting would grow if a piece went from one sector to another.
-pub inline fn Links.price(self, layout: Layout, piece: Word, from: Sector, to: Sector) -> Int {
-  var change = 0
-  for link in @inward(piece) {
-    earliest = link.earliest(layout)
-    change += link.count * (drum.wait(earliest, to) - drum.wait(earliest, from))
+// Returns one of a movable word's links, and whether it's an inward one. `choose` is told how many
+// there are. They're numbered inward ones first, in the order that the run first took them.
+pub inline fn Links.pick(self, word: Word, choose: fn(Size) -> Size) -> (Link, Bool) {
+  number = @junction_numbers[word]
+  if number == 0 {
+    passage = @sole[word]
+    pick = choose(2)
+    other = [passage.before, passage.after][pick]
+    offset = [i8(passage.lead_in), -i8(passage.lead_out)][pick]
+    return (Link { other, offset }, pick == 0)
   }
 
-  for link in @outward(piece) {
-    latest = link.latest(layout)
-    change += link.count * (drum.wait(to, latest) - drum.wait(from, latest))
+  junction = @junctions[number - 1]
+  pick = choose(junction.link_count)
+  (@links[junction.first_link + pick], pick < junction.inward_links)
+}
+
+// Returns how much the waiting would grow if a piece went `shift` sectors later than `from`. It
+// shows each passage to `visit` on the way.
+pub inline fn Links.price(
+  self,
+  edit spots: Spots,
+  piece: Word,
+  from: Sector,
+  shift: Sector,
+  visit: fn(edit Spots, Passage),
+) -> Int {
+  number = @junction_numbers[piece]
+  if number == 0 {
+    rise = @sole[piece].price(spots, from, shift)
+    visit(edit spots, @sole[piece])
+    return rise
   }
 
-  change
+  junction = @junctions[number - 1]
+  var rise = 0
+  for n in 0..usual_passages {
+    rise += junction.usual[n].price(spots, from, shift)
+    visit(edit spots, junction.usual[n])
+  }
+
+  if junction.unusual is some(at) {
+    hint.cold_path()
+    unusual = @unusual[at]
+    for passage in unusual.passages {
+      rise += passage.price(spots, from, shift)
+      visit(edit spots, passage)
+    }
+
+    rise += unusual.drift * shift
+    for toll in unusual.tolls { rise += @tolls[toll].price(spots, piece, from, shift) }
+  }
+
+  rise
+}
+
+inline fn Toll.price(self, spots: Spots, piece: Word, from: Sector, shift: Sector) -> Int {
+  (apart, change) = if piece == @from {
+    (Int(spots[@to].sector) - from, -shift)
+  } else {
+    (from - spots[@from].sector, shift)
+  }
+
+  @waiting[drum.wrap(apart + change)] - @waiting[drum.wrap(apart)]
 }

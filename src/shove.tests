@@ -1,6 +1,4 @@
 import ./builder { Builder }
-import ./profile { Profile }
-import ./program { Program }
 
 // Five instructions that each take three word times.
 fn chain() -> Program {
@@ -13,15 +11,18 @@ fn chain() -> Program {
 }
 
 // The chain starts with waits of 0, 2, 0 and 10.
-fn sectors_after(first: Word, direction: Direction, distance: Sector, reach: Size) -> List<Int> {
+fn sectors_after(first: Word, direction: Direction, distance: Sector, reach: Reach) -> List<Int> {
   program = chain()
   profile = Profile.of(program)
-  var placement = Placement.new(program, profile), shover = Shover.new()
-  for word, sector in [10, 13, 18, 21, 34] { placement.move_word(u16(word), sector, 0) }
-  shover.shove(edit placement, first, direction, distance, reach, 0)
+  var placement = Placement.new(program, profile)
+  for word, sector in [10, 13, 18, 21, 34] {
+    _ = placement.try_vacancy(u16(word), sector, _ => true)
+  }
+
+  expect placement.try_shove(first, direction, distance, reach, 0, _ => true)
 
   expect placement.cost == profile.waiting(placement.layout)
-  expect shover.queue.is_empty() and shover.distances.all(left => left == 0)
+  expect placement.matches_its_layout()
   List.filled_by(5, word => placement.layout.sector_of(u16(word)))
 }
 

@@ -1,0 +1,23 @@
+import ./profile { Transition }
+import ./samples
+
+test "a price is what a full recalculation gives, however large the counts" (seed: Int) {
+  program = samples.tangle(seed)
+  scale = each(1, 50_000)  // The larger one splits a link into several passages.
+  profile = Profile {
+    transitions: Profile.of(program).transitions
+      .map(step => { Transition { ..step, count: step.count * scale } }),
+  }
+
+  links = Links.new(program, profile)
+  var layout = samples.scattered(program, seed), spots: Spots = [Spot { sector: 0 }; capacity]
+  for word in 0..capacity { spots[word].sector = u8(layout.sector_of(u16(word))) }
+  for n, word in links.movable {
+    (from, cost) = (layout.sector_of(word), profile.waiting(layout))
+    to = drum.wrap(seed % 64 + 7 * n)
+    price = links.price(edit spots, word, from, drum.wait(from, to), (edit _, _) => {})
+    layout.swap(layout.addresses[word], layout.vacancy(to) else panic("the drum is nearly empty"))
+    spots[word].sector = u8(to)
+    expect price == profile.waiting(layout) - cost
+  }
+}
