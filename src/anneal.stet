@@ -1,6 +1,5 @@
 // Simulated annealing. A move that saves waiting is always kept. One that adds waiting is kept now
 // and then, and less often as the temperature falls.
-import hint
 import ./draws { Draws }
 import ./drum
 import ./layout { Layout }
@@ -109,63 +108,30 @@ inline fn is_lucky(bits: u64, rise: F64, temperature: F64) -> Bool {
 // there already, it loosens the word by a few sectors. Returns whether the move was kept.
 inline fn Annealer.move_a_word(edit self, temperature: F64) -> Bool {
   word = @placement.links.movable[@draws.below(@placement.links.movable.size)]
-  (link, is_inward) = @placement.links.pick(word, count => @draws.below(count))
+  (wait, is_inward) = @placement.pick_link(word, count => @draws.below(count))
   from = @placement.sector_of(word)
   sign = 2 * Int(is_inward) - 1
-  to_tuck_in = drum.wrap(sign * (@placement.sector_of(link.other) + link.offset - from))
-  is_tucked_in = to_tuck_in == 0
+  is_tucked_in = wait == 0
   loosening = 1 + @draws.below_if(is_tucked_in, longest_loosening)
-  distance = to_tuck_in + Int(is_tucked_in) * loosening
+  distance = drum.wrap(-wait) | (loosening & -Int(is_tucked_in))
   is_shove = @draws.below(moves_per_shove) == 0
   track = @draws.below(drum.tracks)
+  @draws.restock()
 
   to = drum.wrap(from + sign * distance)
   if not is_shove and @placement.has_room(to) {
     return @placement.try_vacancy(word, to, rise => accepts(edit @draws, rise, temperature))
   }
 
+  // Each direction gets its own copy of the shove's loop.
   reach = if is_shove { longest_shove } else { 1 }
   if is_inward {
-    @shove_later(word, distance, reach, track, temperature)
+    @placement.try_shove(word, :later, distance, reach, track, rise => {
+      accepts(edit @draws, rise, temperature)
+    })
   } else {
-    @shove_earlier(word, distance, reach, track, temperature)
+    @placement.try_shove(word, :earlier, distance, reach, track, rise => {
+      accepts(edit @draws, rise, temperature)
+    })
   }
-}
-
-simd fn Annealer.shove_later(
-  edit self,
-  word: program.Word,
-  distance: drum.Sector,
-  reach: placement.Reach,
-  track: drum.Track,
-  temperature: F64,
-) -> Bool {
-  hint.no_inline()
-  @placement.try_shove(
-    word,
-    :later,
-    distance,
-    reach,
-    track,
-    rise => accepts(edit @draws, rise, temperature),
-  )
-}
-
-simd fn Annealer.shove_earlier(
-  edit self,
-  word: program.Word,
-  distance: drum.Sector,
-  reach: placement.Reach,
-  track: drum.Track,
-  temperature: F64,
-) -> Bool {
-  hint.no_inline()
-  @placement.try_shove(
-    word,
-    :earlier,
-    distance,
-    reach,
-    track,
-    rise => accepts(edit @draws, rise, temperature),
-  )
 }

@@ -1,21 +1,24 @@
-// The numbers that `random.Rng` gives for a seed, drawn a batch ahead. The generator's state then
-// stays out of the annealer's loop, and a number can be looked at before it's known to be wanted.
+// The numbers that `random.Rng` gives for a seed, drawn ahead of their use. Nothing then waits for
+// the generator, and a number can be looked at before it's known to be wanted.
 import hint
 import random { Rng }
 
-const batch_size = 256
+// `used` and `drawn` count round the ring, and the next numbers lie between them.
+pub type Draws { rng: Rng, ring: [u64; 256], used: u8 = 0, drawn: u8 = 0 }
 
-// The batch's numbers from `used` on are the next ones.
-pub type Draws { rng: Rng, batch: [u64; batch_size], used: Size } where used <= batch_size
+pub fn Draws.new(seed: Int) -> Draws { Draws { rng: random.new(seed), ring: [0; 256] } }
 
-pub fn Draws.new(seed: Int) -> Draws {
-  Draws { rng: random.new(seed), batch: [0; batch_size], used: batch_size }
+// Draws five more numbers, which is about what a move uses, if there's room for them. That's nearly
+// free where the processor is waiting for something else.
+pub inline fn Draws.restock(edit self) {
+  if @drawn -% @used <= 250 { @draw(5) }
 }
 
 // Returns 64 random bits.
 pub inline fn Draws.next(edit self) -> u64 {
-  bits = @peek()
-  @used += 1
+  at = @used
+  bits = @peek(at)
+  @used = at +% 1
   bits
 }
 
@@ -26,41 +29,48 @@ pub inline fn Draws.below(edit self, n: Size) -> Size {
   @below_if(true, n)
 }
 
-// Like `below`, with no branch on `is_wanted`. A number that isn't wanted is left for the next
-// call.
+// Like `below`, with no branch on `is_wanted`. A number that isn't wanted is left for next time.
 pub inline fn Draws.below_if(edit self, is_wanted: Bool, n: Size) -> Size {
   require n >= 1
 
-  var bits = @peek()
+  var at = @used
+  var bits = @peek(at)
   if bits *% u64(n) < u64(n) and is_wanted {
     hint.cold_path()
-    bits = @peek_unbiased(u64(n))
+    at = @skip_biased(u64(n))
+    bits = @ring[at]
   }
 
-  @used += Int(is_wanted)
+  @used = at +% u8(Int(is_wanted))
   Int(bits.mul_high(u64(n)))
 }
 
-inline fn Draws.peek(edit self) -> u64 {
-  if @used == batch_size {
+// Takes `used` as `at`, which keeps it in a register from one draw to the next.
+inline fn Draws.peek(edit self, at: u8) -> u64 {
+  if at == @drawn {
     hint.cold_path()
     @refill()
   }
 
-  @batch[@used]
+  @ring[at]
 }
 
-// Skips the few draws that would make some numbers below `n` likelier than others.
-fn Draws.peek_unbiased(edit self, n: u64) -> u64 {
+// Skips the few draws that would make some numbers below `n` likelier than others, and returns
+// where the next one is.
+fn Draws.skip_biased(edit self, n: u64) -> u8 {
   require n >= 1
 
-  while @peek() *% n < (0 -% n) % n { @used += 1 }
-  @peek()
+  hint.no_inline()
+  while @peek(@used) *% n < (0 -% n) % n { @used = @used +% 1 }
+  @used
 }
 
-simd fn Draws.refill(edit self) {
+simd fn Draws.refill(edit self) { @draw(128) }
+
+inline fn Draws.draw(edit self, count: u8) {
   var rng = @rng
-  for edit bits in @batch { bits = rng.next() }
+  start = @drawn
+  for n in 0..count { @ring[start +% u8(n)] = rng.next() }
+  @drawn = start +% count
   @rng = rng
-  @used = 0
 }

@@ -2,6 +2,7 @@ test "the numbers are the generator's own, in order" (seed: Int) {
   var draws = Draws.new(seed), rng = random.new(seed)
   for n in 1..300 {
     expect draws.below(n) == rng.below(n) and draws.next() == rng.next()
+    if n % 200 > 50 { draws.restock() }  // The ring is sometimes full, and sometimes runs out.
     if n % 3 == 0 {
       expect draws.below_if(true, 24) == rng.below(24)
     } else {

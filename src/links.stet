@@ -73,21 +73,28 @@ pub type Links {
   pub readonly movable: List<Word> = [],
 }
 
-// Returns one of a movable word's links, and whether it's an inward one. `choose` is told how many
-// there are. They're numbered inward ones first, in the order that the run first took them.
-pub inline fn Links.pick(self, word: Word, choose: fn(Size) -> Size) -> (Link, Bool) {
+// Returns the wait on one of a movable word's links, and whether it's an inward one. `choose` is
+// told how many there are. They're numbered inward ones first, in the order the run first took
+// them.
+pub inline fn Links.pick(
+  self,
+  spots: Spots,
+  word: Word,
+  choose: fn(Size) -> Size,
+) -> (Sector, Bool) {
+  at = Int(spots[word].sector)
   number = @junction_numbers[word]
   if number == 0 {
-    passage = @sole[word]
+    (before, after) = (@sole[word].wait_before(spots, at), @sole[word].wait_after(spots, at))
     pick = choose(2)
-    other = [passage.before, passage.after][pick]
-    offset = [i8(passage.lead_in), -i8(passage.lead_out)][pick]
-    return (Link { other, offset }, pick == 0)
+    return (before ^ ((before ^ after) & -pick), pick == 0)
   }
 
   junction = @junctions[number - 1]
   pick = choose(junction.link_count)
-  (@links[junction.first_link + pick], pick < junction.inward_links)
+  link = @links[junction.first_link + pick]
+  is_inward = pick < junction.inward_links
+  (drum.wrap((2 * Int(is_inward) - 1) * (at - spots[link.other].sector - link.offset)), is_inward)
 }
 
 // Returns how much the waiting would grow if a piece went `shift` sectors later than `from`. It

@@ -51,6 +51,10 @@ pub inline fn Placement.sector_of(self, word: Word) -> Sector { @spots[word].sec
 
 pub inline fn Placement.has_room(self, sector: Sector) -> Bool { @room[sector] > 0 }
 
+pub inline fn Placement.pick_link(self, word: Word, choose: fn(Size) -> Size) -> (Sector, Bool) {
+  @links.pick(@spots, word, choose)
+}
+
 // Tries a word in a vacancy, and returns whether `accepts` let it stay. That's given how much the
 // move would add to the cost.
 pub inline fn Placement.try_vacancy(
