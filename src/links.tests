@@ -3,7 +3,7 @@ import ./samples
 
 test "a price is what a full recalculation gives, however large the counts" (seed: Int) {
   program = samples.tangle(seed)
-  scale = each(1, 50_000)  // The larger one splits a link into several passages.
+  scale = each(u32(1), 50_000)  // The larger one splits a link into several passages.
   profile = Profile {
     transitions: Profile.of(program).transitions
       .map(step => { Transition { ..step, count: step.count * scale } }),

@@ -6,7 +6,9 @@ import ./layout { Layout }
 import ./program { Program, Word }
 
 // The machine is ready for `to` when `gap` word times have passed since `from` reached its head.
-pub data Transition { from: Word, to: Word, gap: u8, count: Size }
+pub data Transition { from: Word, to: Word, gap: u8, count: u32 }
+
+// The transitions are in the order that the run first took them.
 pub data Profile { transitions: List<Transition> }
 
 // What such an instruction reads would depend on the layout.
@@ -14,11 +16,11 @@ pub data LeftItsTable { instruction: Word }
 
 // Runs the program in the naive layout, where each word's address is its number.
 pub fn Profile.of(program: Program) -> Profile {
-  var counts = Map<(Word, Word, u8), Int>(), previous: emulator.Access? = none
+  var tally = Tally.new(), previous: emulator.Access? = none
   var stray: Word? = none
   _ = emulator.run(program.image(program.naive_layout()), access => {
     if previous is some(last) {
-      counts.increment((last.address, access.address, last.work))
+      tally.count(last.address, access.address, last.work)
       if access.purpose is :table_entry
           and not is_in_its_table(program, last.address, access.address) {
         stray = last.address
@@ -29,9 +31,35 @@ pub fn Profile.of(program: Program) -> Profile {
   })
 
   if stray is some(instruction) { fail LeftItsTable { instruction } }
-  Profile {
-    transitions: counts.map(((from, to, gap), count) => Transition { from, to, gap, count }),
+  Profile { transitions: tally.transitions }
+}
+
+const bucket_count = 4096
+
+// A hash table that's chained through the transitions. `chains` starts with a link to each bucket's
+// first transition, and then has one from each transition to the next. A link is the position in
+// `chains` of the one after it, or 0 at the end.
+type Tally { transitions: List<Transition>, chains: List<u32> }
+
+fn Tally.new() -> Tally {
+  Tally { transitions: [], chains: List.filled(bucket_count, u32(0)) }
+}
+
+// New ones go at the end of their chain, since the commonest tend to be met first.
+inline fn Tally.count(edit self, from: Word, to: Word, gap: u8) {
+  var at = (Int(from) + 1597 * Int(to)) % bucket_count
+  while @chains[at] != 0 {
+    at = @chains[at]
+    edit step = @transitions[at - bucket_count]
+    if step.from == from and step.to == to and step.gap == gap {
+      step.count += 1
+      return
+    }
   }
+
+  @chains[at] = u32(@chains.size)
+  @chains.push(0)
+  @transitions.push(Transition { from, to, gap, count: 1 })
 }
 
 fn is_in_its_table(program: Program, instruction: Word, entry: Word) -> Bool {
@@ -42,6 +70,6 @@ fn is_in_its_table(program: Program, instruction: Word, entry: Word) -> Bool {
 // The full calculation of a layout's cost: all the word times that a run would spend waiting.
 pub fn Profile.waiting(self, layout: Layout) -> Int {
   @transitions.sum(step => {
-    step.count * drum.wait(layout.sector_of(step.from) + step.gap, layout.sector_of(step.to))
+    Int(step.count) * drum.wait(layout.sector_of(step.from) + step.gap, layout.sector_of(step.to))
   })
 }

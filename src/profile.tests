@@ -11,6 +11,26 @@ test "each transition is counted as often as it happens" {
     == [(15, 3, 1), (14, 3, 1), (13, 3, 1)]
 }
 
+fn plain_transitions(program: Program) -> List<Transition> {
+  var counts = Map<(Word, Word, u8), Int>(), previous: emulator.Access? = none
+  _ = emulator.run(program.image(program.naive_layout()), access => {
+    if previous is some(last) { counts.increment((last.address, access.address, last.work)) }
+    previous = access
+  })
+
+  counts.map(((from, to, gap), count) => Transition { from, to, gap, count: u32(count) })
+}
+
+test "the tally agrees with a Map, and keeps its order" (seed: Int) {
+  program = samples.tangle(seed)
+  expect Profile.of(program).transitions == plain_transitions(program)
+}
+
+test "it does for the almanac, whose buckets collide" {
+  program = almanac.build(almanac.Request { year: 1957, month: 2 })
+  expect Profile.of(program).transitions == plain_transitions(program)
+}
+
 test "one profile gives the waiting under any layout" (seed: Int) {
   countdown = samples.countdown()
   layout = samples.scattered(countdown, seed)

@@ -17,7 +17,7 @@ pub fn introduction(request: Request, program: Program, profile: Profile) -> Tex
   revolution = drum.word_time * drum.sectors
   words = program.size().with_noun("word")
   instructions = program.code.size.with_noun("instruction")
-  accesses = (1 + profile.transitions.sum(step => step.count)).with_commas()
+  accesses = (1 + profile.transitions.sum(step => Int(step.count))).with_commas()
   steps = profile.transitions.size.with_commas()
   """
     THE MERIDIAN DRUM COMPUTER
