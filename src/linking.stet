@@ -4,48 +4,98 @@ part of links
 // A link as the profile has it, seen from one end.
 data Flow { other: Word, lead: u8, count: Size }
 
-pub fn Links.new(program: Program, profile: Profile) -> Links {
-  var piece_of: List<Word> = List.filled_by(capacity, word => u16(word))
-  var is_table = List.filled(capacity, false)
+// Says which piece each word is part of.
+type Pieces { first_word: List<Word>, is_table: List<Bool> }
+
+fn Pieces.of(program: Program) -> Pieces {
+  var pieces = Pieces {
+    first_word: List.filled_by(capacity, word => u16(word)),
+    is_table: List.filled(capacity, false),
+  }
+
   for table in program.tables {
-    piece_of[table.first..table.first + table.size].fill(table.first)
-    is_table[table.first] = true
+    pieces.first_word[table.first..table.first + table.size].fill(table.first)
+    pieces.is_table[table.first..table.first + table.size].fill(true)
   }
 
-  // Entries of a table that are a whole track apart share a link.
-  var counts = Map<(Word, Word, u8), Int>()
-  for step in profile.transitions {
-    (from, to) = (piece_of[step.from], piece_of[step.to])
-    lead = drum.wrap(Int(step.from - from) + step.gap - (step.to - to))
+  pieces
+}
 
+// Returns a transition between words as one between their pieces, whose gap is the link's lead.
+fn Pieces.link(self, step: Transition) -> Transition {
+  (from, to) = (@first_word[step.from], @first_word[step.to])
+  lead = drum.wrap(Int(step.from - from) + step.gap - (step.to - to))
+  Transition { from, to, gap: u8(lead), count: step.count }
+}
+
+// Returns the links at one end of a word, from the positions of its transitions.
+fn Pieces.flows(self, profile: Profile, word: Word, positions: [u32]) -> List<Flow> {
+  var flows = List<Flow>()
+  for at in positions {
     // No move changes the wait between a piece and itself.
-    if from != to { counts.get_or_insert((from, to, u8(lead)), 0) += step.count }
-  }
+    link = @link(profile.transitions[at])
+    if link.from == link.to { continue }
 
-  var inward = List.filled(capacity, List<Flow>()), outward = List.filled(capacity, List<Flow>())
-  var links = Links { sole: [empty_passage(0); capacity], junction_numbers: [0; capacity] }
-  for (from, to, lead), count in counts {
-    inward[to].push(Flow { other: from, lead, count })
-    outward[from].push(Flow { other: to, lead, count })
-    if is_table[from] or is_table[to] { links.add_to_toll(from, to, lead, count) }
-  }
-
-  for n in 0..capacity {
-    if inward[n].is_empty() and outward[n].is_empty() { continue }
-    if is_table[n] {
-      links.add_junction(u16(n), [], [], [])
-    } else {
-      links.add_word(u16(n), inward[n], outward[n], is_table)
+    // Entries of a table that are a whole track apart share a link.
+    other = if link.from == word { link.to } else { link.from }
+    match flows.find_where(flow => flow.other == other and flow.lead == link.gap) {
+      some(known) => flows[known].count += link.count
+      none => flows.push(Flow { other, lead: link.gap, count: link.count })
     }
+  }
+
+  flows
+}
+
+// The positions of a profile's transitions, sorted by one of their two words.
+type ByWord { positions: List<u32>, starts: List<u32> }
+
+fn ByWord.new(profile: Profile, word_of: fn(Transition) -> Word) -> ByWord {
+  var starts = List.filled(capacity + 1, u32(0))
+  for step in profile.transitions { starts[word_of(step)] += 1 }
+  for word in 0..capacity { starts[word + 1] += starts[word] }
+
+  var positions = List.filled(profile.transitions.size, u32(0))
+  for at, step in reverse profile.transitions {
+    starts[word_of(step)] -= 1
+    positions[starts[word_of(step)]] = u32(at)
+  }
+
+  ByWord { positions, starts }
+}
+
+fn ByWord.of(self, word: Word) -> [u32] { @positions[@starts[word]..@starts[word + 1]] }
+
+pub fn Links.new(program: Program, profile: Profile) -> Links {
+  pieces = Pieces.of(program)
+  var links = Links { sole: [empty_passage(0); capacity], junction_numbers: [0; capacity] }
+  for step in profile.transitions {
+    link = pieces.link(step)
+    if link.from != link.to and (pieces.is_table[link.from] or pieces.is_table[link.to]) {
+      links.add_to_toll(link)
+    }
+  }
+
+  for table in program.tables { links.add_junction(table.first, [], [], []) }
+
+  arrivals = ByWord.new(profile, step => step.to)
+  departures = ByWord.new(profile, step => step.from)
+  for n in 0..capacity {
+    word = u16(n)
+    if pieces.is_table[word] { continue }
+    inward = pieces.flows(profile, word, arrivals.of(word))
+    outward = pieces.flows(profile, word, departures.of(word))
+    if inward.size + outward.size > 0 { links.add_word(word, inward, outward, pieces.is_table) }
   }
 
   links
 }
 
-fn Links.add_to_toll(edit self, from: Word, to: Word, lead: u8, count: Size) {
+fn Links.add_to_toll(edit self, link: Transition) {
+  Transition { from, to, gap, count } = link
   at = @tolls.find_last_where(toll => toll.from == from and toll.to == to) else @tolls.size
   if at == @tolls.size { @tolls.push(Toll { from, to, waiting: [0; drum.sectors] }) }
-  for apart in 0..drum.sectors { @tolls[at].waiting[apart] += count * drum.wrap(apart - lead) }
+  for apart in 0..drum.sectors { @tolls[at].waiting[apart] += count * drum.wrap(apart - gap) }
 }
 
 fn Links.add_word(edit self, word: Word, inward: [Flow], outward: [Flow], is_table: [Bool]) {
@@ -110,7 +160,7 @@ fn Links.add_junction(
 
 // Pairs off a word's arrivals with its departures, keeping the order of both, since a shove goes
 // through them in that order. Where one side runs out, the word stands in for it.
-fn paired(word: Word, take inward: List<Flow>, take outward: List<Flow>) -> List<Passage> {
+fn paired(word: Word, inward: [Flow], outward: [Flow]) -> List<Passage> {
   var passages = List<Passage>(), arrivals = inward.reversed(), departures = outward.reversed()
   while not (arrivals.is_empty() and departures.is_empty()) {
     var passage = Passage { ..empty_passage(word), count: u16.max_value() }

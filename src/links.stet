@@ -10,7 +10,7 @@ part linking
 
 import hint
 import ./drum { Sector, capacity }
-import ./profile { Profile }
+import ./profile { Profile, Transition }
 import ./program { Program, Word }
 
 // Where a word is while a move is tried, and how far a shove has to take it.

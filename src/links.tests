@@ -1,4 +1,3 @@
-import ./profile { Transition }
 import ./samples
 
 test "a price is what a full recalculation gives, however large the counts" (seed: Int) {
