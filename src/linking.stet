@@ -47,18 +47,24 @@ fn Pieces.flows(self, profile: Profile, word: Word, positions: [u32]) -> List<Fl
   flows
 }
 
-// The positions of a profile's transitions, sorted by one of their two words.
+// The positions of a profile's transitions, sorted by the word at one end. Those that have a table
+// at that end are left out.
 type ByWord { positions: List<u32>, starts: List<u32> }
 
-fn ByWord.new(profile: Profile, word_of: fn(Transition) -> Word) -> ByWord {
+fn ByWord.new(profile: Profile, pieces: Pieces, word_of: fn(Transition) -> Word) -> ByWord {
   var starts = List.filled(capacity + 1, u32(0))
-  for step in profile.transitions { starts[word_of(step)] += 1 }
+  for step in profile.transitions {
+    if not pieces.is_table[word_of(step)] { starts[word_of(step)] += 1 }
+  }
+
   for word in 0..capacity { starts[word + 1] += starts[word] }
 
-  var positions = List.filled(profile.transitions.size, u32(0))
+  var positions = List.filled(starts[capacity], u32(0))
   for at, step in reverse profile.transitions {
-    starts[word_of(step)] -= 1
-    positions[starts[word_of(step)]] = u32(at)
+    word = word_of(step)
+    if pieces.is_table[word] { continue }
+    starts[word] -= 1
+    positions[starts[word]] = u32(at)
   }
 
   ByWord { positions, starts }
@@ -78,11 +84,10 @@ pub fn Links.new(program: Program, profile: Profile) -> Links {
 
   for table in program.tables { links.add_junction(table.first, [], [], []) }
 
-  arrivals = ByWord.new(profile, step => step.to)
-  departures = ByWord.new(profile, step => step.from)
+  arrivals = ByWord.new(profile, pieces, step => step.to)
+  departures = ByWord.new(profile, pieces, step => step.from)
   for n in 0..capacity {
     word = u16(n)
-    if pieces.is_table[word] { continue }
     inward = pieces.flows(profile, word, arrivals.of(word))
     outward = pieces.flows(profile, word, departures.of(word))
     if inward.size + outward.size > 0 { links.add_word(word, inward, outward, pieces.is_table) }
