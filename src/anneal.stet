@@ -111,6 +111,8 @@ inline fn Annealer.move_a_word(edit self, temperature: F64) -> Bool {
   (wait, is_inward) = @placement.pick_link(word, count => @draws.below(count))
   from = @placement.sector_of(word)
   sign = 2 * Int(is_inward) - 1
+
+  // Whether it's tucked in can't be predicted, so a mask chooses the distance and not a branch.
   is_tucked_in = wait == 0
   loosening = 1 + @draws.below_if(is_tucked_in, longest_loosening)
   distance = drum.wrap(-wait) | (loosening & -Int(is_tucked_in))

@@ -29,8 +29,7 @@ test "annealing does no harm, however full the drum is" (moves: FewMoves, seed: 
   )
 }
 
-fn expect_the_plain_outcome(program: Program, moves: Size, seed: Int) {
-  profile = Profile.of(program)
+fn expect_the_plain_outcome(program: Program, profile: Profile, moves: Size, seed: Int) {
   var stages = List<(Int, Int)>()
   fast = anneal(program, profile, moves, seed, stage => stages.push((stage.kept, stage.cost)))
   expect Outcome { stages, addresses: fast.layout.addresses, cost: fast.cost }
@@ -40,14 +39,19 @@ fn expect_the_plain_outcome(program: Program, moves: Size, seed: Int) {
 test "a generated program anneals just as it does plainly" (moves: FewMoves, seed: Int) {
   tangle = samples.tangle(seed)
   program = each(tangle, samples.crowded(tangle, 0), samples.crowded(tangle, 70))
-  expect_the_plain_outcome(program, moves, seed)
+  expect_the_plain_outcome(program, Profile.of(program), moves, seed)
+}
+
+test "so does one whose counts are too large for a passage" (moves: FewMoves, seed: Int) {
+  program = samples.tangle(seed)
+  expect_the_plain_outcome(program, samples.repeated(Profile.of(program), 10_000), moves, seed)
 }
 
 test "so does the almanac" {
   set_time_limit(120s)
   place = each(almanac.greenwich, Place { latitude: -78.0, longitude: 166.7, zone: 12.0 })
   program = almanac.build(almanac.Request { year: 2024, month: 8, place })
-  expect_the_plain_outcome(program, 40_000, -7)
+  expect_the_plain_outcome(program, Profile.of(program), 40_000, -7)
 }
 
 test "straight code with its own constants need never wait" {

@@ -23,7 +23,11 @@ pub inline fn sector_of(at: Address) -> Sector { Int(at) % sectors }
 pub inline fn track_of(at: Address) -> Track { Int(at) / sectors }
 
 // Returns the sector that's this many on from sector 0, or back from it.
-pub inline fn wrap(count: Int) -> Sector { count & (sectors - 1) }
+pub inline fn wrap(count: Int) -> Sector {
+  claim result == count.floor_mod(sectors)
+
+  count & (sectors - 1)
+}
 
 // Returns how many word times pass, from `now`, until `sector` arrives at the heads.
 pub inline fn wait(now: Size, sector: Sector) -> Sector {

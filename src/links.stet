@@ -35,6 +35,13 @@ pub inline fn Passage.wait_after(self, spots: Spots, at: Sector) -> Sector {
 
 // Returns how much the waiting would grow if the word in the middle were `shift` sectors later.
 inline fn Passage.price(self, spots: Spots, at: Sector, shift: Sector) -> Int {
+  claim result
+    == @count * (
+      (@wait_before(spots, at) + shift).floor_mod(drum.sectors) - @wait_before(spots, at)
+        + (@wait_after(spots, at) - shift).floor_mod(drum.sectors) - @wait_after(spots, at)
+    )
+
+  // Each is a revolution if that wait wraps round, and otherwise 0.
   lost = (@wait_after(spots, at) - shift) & drum.sectors
   saved = (@wait_before(spots, at) + shift) & drum.sectors
   @count * (lost - saved)
@@ -86,6 +93,8 @@ pub inline fn Links.pick(
   number = @junction_numbers[word]
   if number == 0 {
     (before, after) = (@sole[word].wait_before(spots, at), @sole[word].wait_after(spots, at))
+
+    // A mask chooses between them, since a branch would be mispredicted half the time.
     pick = choose(2)
     return (before ^ ((before ^ after) & -pick), pick == 0)
   }

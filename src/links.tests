@@ -2,12 +2,9 @@ import ./samples
 
 test "a price is what a full recalculation gives, however large the counts" (seed: Int) {
   program = samples.tangle(seed)
-  scale = each(u32(1), 50_000)  // The larger one splits a link into several passages.
-  profile = Profile {
-    transitions: Profile.of(program).transitions
-      .map(step => { Transition { ..step, count: step.count * scale } }),
-  }
 
+  // The larger one splits a link into several passages.
+  profile = samples.repeated(Profile.of(program), each(u32(1), 50_000))
   links = Links.new(program, profile)
   var layout = samples.scattered(program, seed), spots: Spots = [Spot { sector: 0 }; capacity]
   for word in 0..capacity { spots[word].sector = u8(layout.sector_of(u16(word))) }

@@ -36,9 +36,9 @@ pub fn anneal(program: Program, profile: Profile, moves: Size, seed: Int) -> Out
 data Link { other: Word, lead: Int, count: Int }
 
 // A table's links are all on its first word. `swaps` has those of the move that's being tried.
-pub type Annealer {
-  pub readonly layout: Layout,
-  pub readonly cost: Int,
+type Annealer {
+  layout: Layout,
+  cost: Int,
   inward: List<List<Link>>,
   outward: List<List<Link>>,
   is_in_table: List<Bool>,
@@ -46,7 +46,7 @@ pub type Annealer {
   swaps: List<(Address, Address)> = [],
 }
 
-pub fn Annealer.new(program: Program, profile: Profile) -> Annealer {
+fn Annealer.new(program: Program, profile: Profile) -> Annealer {
   words: List<Word> = List.filled_by(capacity, word => u16(word))
   var piece_of = copy words, is_in_table = List.filled(capacity, false)
   for table in program.tables {
@@ -123,7 +123,7 @@ fn Annealer.move_a_word(edit self, edit rng: Rng) {
   @shove(word, is_later, distance, reach, rng.below(drum.tracks))
 }
 
-pub fn Annealer.shove(
+fn Annealer.shove(
   edit self,
   first: Word,
   is_later: Bool,

@@ -4,6 +4,7 @@ import ./builder { Builder }
 import ./drum
 import ./emulator
 import ./layout { Layout }
+import ./profile { Profile, Transition }
 import ./program { Program }
 
 // Prints "c!", "b!" and "a!", with a loop, a table, a variable and a subroutine.
@@ -172,4 +173,11 @@ pub fn tangle(seed: Int) -> Program {
   code.land(finished)
   code.halt()
   code.finish(top)
+}
+
+// Returns the profile of this many runs.
+pub fn repeated(profile: Profile, runs: u32) -> Profile {
+  Profile {
+    transitions: profile.transitions.map(step => Transition { ..step, count: step.count * runs }),
+  }
 }

@@ -14,3 +14,5 @@ check '2339108630 33726' --full
 check '436604334 6792' --year 2100 --latitude -90 --longitude -180 --zone 14 --moves 1000000 --seed -3
 check '2571341699 6875' --year 1969 --month 7 --latitude 28.6 --longitude -80.6 --zone -4 \
   --moves 999999 --seed 7
+check '2851453254 6911' --year 2024 --latitude 69.65 --longitude 18.96 --zone 1 \
+  --moves 50000000 --seed 42
