@@ -1,6 +1,5 @@
 // The numbers that `random.Rng` gives for a seed, drawn ahead of their use. Nothing then waits for
 // the generator, and a number can be looked at before it's known to be wanted.
-import hint
 import random { Rng }
 
 // `used` and `drawn` count round the ring, and the next numbers lie between them.
@@ -36,7 +35,6 @@ pub inline fn Draws.below_if(edit self, is_wanted: Bool, n: Size) -> Size {
   var at = @used
   var bits = @peek(at)
   if bits *% u64(n) < u64(n) and is_wanted {
-    hint.cold_path()
     at = @skip_biased(u64(n))
     bits = @ring[at]
   }
@@ -47,10 +45,7 @@ pub inline fn Draws.below_if(edit self, is_wanted: Bool, n: Size) -> Size {
 
 // Takes `used` as `at`, which keeps it in a register from one draw to the next.
 inline fn Draws.peek(edit self, at: u8) -> u64 {
-  if at == @drawn {
-    hint.cold_path()
-    @refill()
-  }
+  if at == @drawn { @refill() }
 
   @ring[at]
 }
@@ -60,7 +55,6 @@ inline fn Draws.peek(edit self, at: u8) -> u64 {
 fn Draws.skip_biased(edit self, n: u64) -> u8 {
   require n >= 1
 
-  hint.no_inline()
   while @peek(@used) *% n < (0 -% n) % n { @used = @used +% 1 }
   @used
 }

@@ -8,7 +8,6 @@
 // changes where a wait wraps round, and then by whole revolutions.
 part linking
 
-import hint
 import ./drum { Sector, capacity }
 import ./profile { Profile, Transition }
 import ./program { Program, Word }
@@ -131,7 +130,6 @@ pub inline fn Links.price(
   }
 
   if junction.unusual is some(at) {
-    hint.cold_path()
     unusual = @unusual[at]
     for passage in unusual.passages {
       rise += passage.price(spots, from, shift)

@@ -4,7 +4,6 @@
 // on `spots` and `room`, and the layout, which also has the tracks, follows if the move is kept.
 part shove
 
-import hint
 import ./drum { Address, Sector, Track, capacity }
 import ./layout { Layout }
 import ./links { Links, Passage, SmallSector, Spot, Spots }

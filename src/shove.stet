@@ -67,7 +67,6 @@ pub inline fn Placement.try_shove(
       if (traded >> to) % 2 == 1 {
         other = @shove.traders[to]
       } else if @layout.is_blank(other) or @spots[other].distance > 0 {
-        hint.cold_path()
         @catch_up(caught_up, sent, track)
         caught_up = sent
         other = @layout.occupants[drum.address(track, to)]
