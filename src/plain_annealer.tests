@@ -36,9 +36,9 @@ pub fn anneal(program: Program, profile: Profile, moves: Size, seed: Int) -> Out
 data Link { other: Word, lead: Int, count: Int }
 
 // A table's links are all on its first word. `swaps` has those of the move that's being tried.
-type Annealer {
-  layout: Layout,
-  cost: Int,
+pub type Annealer {
+  pub readonly layout: Layout,
+  pub readonly cost: Int,
   inward: List<List<Link>>,
   outward: List<List<Link>>,
   is_in_table: List<Bool>,
@@ -46,7 +46,7 @@ type Annealer {
   swaps: List<(Address, Address)> = [],
 }
 
-fn Annealer.new(program: Program, profile: Profile) -> Annealer {
+pub fn Annealer.new(program: Program, profile: Profile) -> Annealer {
   words: List<Word> = List.filled_by(capacity, word => u16(word))
   var piece_of = copy words, is_in_table = List.filled(capacity, false)
   for table in program.tables {
@@ -123,7 +123,7 @@ fn Annealer.move_a_word(edit self, edit rng: Rng) {
   @shove(word, is_later, distance, reach, rng.below(drum.tracks))
 }
 
-fn Annealer.shove(
+pub fn Annealer.shove(
   edit self,
   first: Word,
   is_later: Bool,

@@ -1,4 +1,7 @@
+import random
 import ./builder { Builder }
+import ./plain_annealer
+import ./samples
 
 // Five instructions that each take three word times.
 fn chain() -> Program {
@@ -39,4 +42,21 @@ test "a shove carries on past the end of the track" {
 test "a shove stops at its reach" {
   expect sectors_after(0, :later, 5, 1) == [15, 13, 18, 21, 34]
   expect sectors_after(0, :later, 5, 3) == [15, 18, 21, 21, 34]
+}
+
+// The program starts on the first two tracks, so a shove keeps trading with words that it has
+// moved.
+test "a shove on a crowded drum goes just as the plain one does" {
+  program = samples.crowded(samples.tangle(each(1, 2, 3)), each(0, 20, 100))
+  profile = Profile.of(program)
+  var fast = Placement.new(program, profile), plain = plain_annealer.Annealer.new(program, profile)
+  var rng = random.new(1)
+  for _ in 0..200 {
+    word = fast.links.movable[rng.below(fast.links.movable.size)]
+    (is_later, distance, track) = (rng.chance(0.5), rng.between(1, 63), rng.below(2))
+    direction: Direction = if is_later { :later } else { :earlier }
+    _ = fast.try_shove(word, direction, distance, longest_shove, track, _ => true)
+    plain.shove(word, is_later, distance, longest_shove, track)
+    expect fast.cost == plain.cost and fast.layout.addresses == plain.layout.addresses
+  }
 }
