@@ -7,7 +7,7 @@ On a drum computer, a word that has just passed the head costs a whole revolutio
     tmp/drumrace --year 1969 --month 7 --latitude 28.6 --longitude -80.6 --zone -4
     tmp/drumrace --moves 50000000 --seed 7 --full
 
-By default it tabulates 1957 at Greenwich, and tries ten million moves, which takes two or three seconds. `--help` lists the options. Here's part of what it prints:
+By default it tabulates 1957 at Greenwich, and tries ten million moves, which takes about two seconds. `--help` lists the options. Here's part of what it prints:
 
       Tue  1 Jan  07:26  08:06  16:02  16:42  07:56   1% (......) NEW MOON 02:14
       ...
@@ -50,10 +50,13 @@ The naive layout has the instructions at consecutive addresses, in the order the
 
 The temperature falls by a steady ratio through 40 stages, and the best layout at the end of any stage is raced.
 
+Two moves in three are turned down, so a word's move is tried on sectors alone, and tracks are chosen if it's kept. Fifty million moves take about 11 s and 1.1 MB. Two thirds of that time is in shoves. It runs on one core, since each move depends on the last.
+
 ## What's proved, and what isn't
 **Proved:**
 - No two words share a position, in any layout, even partway through a move. Loading the drum puts each word at its own position. Rewriting the addresses inside the instructions is only tested.
 - The formula for a wait gives the first moment that the sector arrives. The emulator's use of it is only tested.
+- Given a wait before a word and one after it, the annealer's shortcut gives the exact change in them when the word moves. Finding those waits, and pricing a table's, is only tested.
 - An instruction decodes to what was encoded.
 - Rounding a column of times to whole revolutions leaves each less than one out, and their sum is the rounded total. Sharing the time among the rows is only tested.
 
@@ -61,5 +64,6 @@ The temperature falls by a steady ratio through 40 stages, and the best layout a
 
 **Only tested:**
 - The running cost is right after every single move and undo, and tables stay in one piece, even on a full drum.
+- The annealer makes the same moves as a plain one that's kept in the tests, on generated programs and on a month's almanac. Four whole reports are pinned to those of the untuned program.
 - The emulator's timings match a separate machine that turns the drum one word at a time, on generated programs and on both layouts of a month's almanac.
 - Up to 55° from the equator, the sun's times are within a minute of another formula's. Nearer the poles, the sun is within 0.2° of the right altitude at the printed time. The moon's quarters are within three minutes of another series.
