@@ -2,7 +2,7 @@
 //
 // A program's words are padded with blank ones to fill the drum, so a layout is a permutation, and
 // the only way to change one is to swap the words at two addresses.
-import ./drum { Address, Sector, capacity }
+import ./drum { Address, Sector, Track, capacity }
 import ./program { Word }
 
 // Words from `word_count` on are blank. `vacancies` has a bit for each track of each sector, which
@@ -16,6 +16,13 @@ pub type Layout {
   // The two lists undo each other.
   claim every word in 0..capacity { @occupants[@addresses[word]] == word }
   claim every address in 0..capacity { @addresses[@occupants[address]] == address }
+  claim every address in 0..capacity {
+    is_marked(@vacancies, address) == (@occupants[address] >= @word_count)
+  }
+
+spec fn is_marked(vacancies: [u64], address: Int) -> Bool {
+  has_bit(vacancies.get(address.floor_mod(drum.sectors)) else 0, address.floor_div(drum.sectors))
+}
 
 pub proof fn no_two_words_share_a_position(layout: Layout, a: Word, b: Word) {
   claim if a != b { layout.addresses[a] != layout.addresses[b] }
@@ -25,17 +32,19 @@ pub proof fn no_two_words_share_a_position(layout: Layout, a: Word, b: Word) {
 pub fn Layout.naive(word_count: Size) -> Layout {
   require word_count <= capacity
   claim every word in 0..capacity { result.addresses[word] == word }
+  claim result.word_count == word_count
 
-  in_order: List<Address> = List.filled_by(capacity, n => u16(n))
-  var layout = Layout {
-    addresses: in_order,
-    occupants: in_order,
-    word_count,
-    vacancies: [0; drum.sectors],
+  var vacancies = [u64(0); drum.sectors]
+  for blank in word_count..capacity {
+    invariant every address in 0..capacity {
+      is_marked(vacancies, address) == (word_count <= address < blank)
+    }
+
+    flip(edit vacancies, u16(blank))
   }
 
-  for address in word_count..capacity { layout.flip_vacancy(u16(address)) }
-  layout
+  in_order: List<Address> = List.filled_by(capacity, n => u16(n))
+  Layout { addresses: in_order, occupants: in_order, word_count, vacancies }
 }
 
 pub inline fn Layout.sector_of(self, word: Word) -> Sector { drum.sector_of(@addresses[word]) }
@@ -44,6 +53,13 @@ pub inline fn Layout.is_blank(self, word: Word) -> Bool { word >= @word_count }
 
 // Returns an address in the sector that holds a blank, or none if the sector is full.
 pub inline fn Layout.vacancy(self, sector: Sector) -> Address? {
+  claim if result is some(at) { drum.sector_of(at) == sector and @is_blank(@occupants[at]) }
+  claim if result is none {
+    every track in 0..drum.tracks { not @is_blank(@occupants[drum.address(track, sector)]) }
+  }
+
+  claim (result is none) == (@vacancy_count(sector) == 0)
+
   tracks = @vacancies[sector]
   if tracks == 0 { none } else { drum.address(tracks.trailing_zeros(), sector) }
 }
@@ -57,11 +73,20 @@ pub inline fn Layout.swap(edit self, a: Address, b: Address) {
     if other != a and other != b { @occupants[other] == (old @occupants)[other] }
   }
 
+  claim @word_count == old @word_count
+  claim every sector in 0..drum.sectors {
+    gain = Int(@is_blank(@occupants[a])) - Int(@is_blank(@occupants[b]))
+    @vacancy_count(sector)
+      == (old self).vacancy_count(sector)
+        + (if sector == drum.sector_of(a) { gain } else { 0 })
+        - (if sector == drum.sector_of(b) { gain } else { 0 })
+  }
+
   from_a = @occupants[a]
   from_b = @occupants[b]
   if @is_blank(from_a) != @is_blank(from_b) {
-    @flip_vacancy(a)
-    @flip_vacancy(b)
+    flip(edit @vacancies, a)
+    flip(edit @vacancies, b)
   }
 
   @occupants[a] = from_b
@@ -70,6 +95,29 @@ pub inline fn Layout.swap(edit self, a: Address, b: Address) {
   @addresses[from_b] = a
 }
 
-inline fn Layout.flip_vacancy(edit self, address: Address) {
-  @vacancies[drum.sector_of(address)] ^= u64(1) << drum.track_of(address)
+inline fn flip(edit vacancies: [u64; drum.sectors], at: Address) {
+  claim every address in 0..capacity {
+    is_marked(vacancies, address) == (is_marked(old vacancies, address) != (address == at))
+  }
+
+  claim every sector in 0..drum.sectors {
+    change = if sector != drum.sector_of(at) {
+      0
+    } else if is_marked(vacancies, at) {
+      1
+    } else {
+      -1
+    }
+
+    vacancies[sector].count_ones() == (old vacancies)[sector].count_ones() + change
+  }
+
+  vacancies[drum.sector_of(at)] = flipped(vacancies[drum.sector_of(at)], drum.track_of(at))
+}
+
+inline fn flipped(tracks: u64, track: Track) -> u64 {
+  claim every n in 0..64 { has_bit(result, n) == (has_bit(tracks, n) != (n == track)) }
+  claim result.count_ones() == tracks.count_ones() + if has_bit(tracks, track) { -1 } else { 1 }
+
+  tracks ^ (u64(1) << track)
 }
