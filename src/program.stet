@@ -11,24 +11,56 @@ pub type Word = Address
 // An index counts addresses, so a table's words have to stay consecutive.
 pub data Table { first: Word, size: Size } where size >= 1
 
+pub inline fn Table.has(self, word: Word) -> Bool { 0 <= Int(word) - @first < @size }
+
 // `routine` is the part of the program that the report charges an instruction's time to.
 pub data Order { instruction: Instruction, routine: Size }
 
-// The instructions' operands and successors are Words.
+// The instructions' operands and successors are Words. What a program does mustn't depend on where
+// its words are, so it never reads or writes an instruction, and never obeys a number.
 pub data Program {
   code: List<Order>,
   numbers: List<i32>,
   tables: List<Table>,
   routines: List<Text>,
   entry: Word,
-} where code.size + numbers.size <= drum.capacity
+}
+  where code.size + numbers.size <= drum.capacity,
+    entry < code.size,
+    every order in code { is_movable(order.instruction, code.size, numbers.size) },
+    every table in tables {
+      code.size <= table.first and table.size <= code.size + numbers.size - table.first
+    },
+    every later in 0..tables.size {
+      every earlier in 0..later {
+        tables[earlier].size <= Int(tables[later].first) - tables[earlier].first
+      }
+    }
+
+fn is_movable(written: Instruction, code_size: Size, number_count: Size) -> Bool {
+  written.next < code_size and match written.op.operand {
+    :word => code_size <= written.operand < code_size + number_count
+    :code => written.operand < code_size and not written.is_indexed
+    :count | :unused => not written.is_indexed
+  }
+}
 
 pub fn Program.size(self) -> Size { @code.size + @numbers.size }
 
 pub fn Program.naive_layout(self) -> Layout { Layout.naive(@size()) }
 
+pub fn Program.has_whole_tables(self, layout: Layout) -> Bool {
+  @tables.all(table => {
+    every word in Int(table.first)..table.first + table.size {
+      Int(layout.addresses[word]) - layout.addresses[table.first] == word - table.first
+    }
+  })
+}
+
 // Returns what's on the drum when the words are placed by `layout`.
 pub fn Program.image(self, layout: Layout) -> Image {
+  require @has_whole_tables(layout)
+
   // No word overwrites another.
   claim every word: Word {
     result.words[layout.addresses[word]] == @contents(word, layout)
