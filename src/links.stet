@@ -12,10 +12,9 @@ import ./drum { Sector, capacity }
 import ./profile { Profile, Transition }
 import ./program { Program, Word }
 
-// Where a word is while a move is tried, and how far a shove has to take it.
-pub data Spot { sector: SmallSector, distance: SmallSector = 0 }
+// Each word's sector while a move is tried.
 pub type SmallSector = u8 where it < drum.sectors
-pub type Spots = [Spot; capacity]
+pub type Spots = [SmallSector; capacity]
 
 // There's no wait when a word is `offset` sectors after the other end of one of its links.
 pub data Link { other: Word, offset: i8 }
@@ -25,11 +24,11 @@ pub data Link { other: Word, offset: i8 }
 pub data Passage { before: Word, after: Word, lead_in: u8, lead_out: u8, count: u16 }
 
 pub inline fn Passage.wait_before(self, spots: Spots, at: Sector) -> Sector {
-  drum.wrap(at - spots[@before].sector - @lead_in)
+  drum.wrap(at - spots[@before] - @lead_in)
 }
 
 pub inline fn Passage.wait_after(self, spots: Spots, at: Sector) -> Sector {
-  drum.wrap(Int(spots[@after].sector) - at - @lead_out)
+  drum.wrap(Int(spots[@after]) - at - @lead_out)
 }
 
 // Returns how much the waiting would grow if the word in the middle were `shift` sectors later.
@@ -88,7 +87,7 @@ pub inline fn Links.pick(
   word: Word,
   choose: fn(Size) -> Size,
 ) -> (Sector, Bool) {
-  at = Int(spots[word].sector)
+  at = Int(spots[word])
   number = @junction_numbers[word]
   if number == 0 {
     (before, after) = (@sole[word].wait_before(spots, at), @sole[word].wait_after(spots, at))
@@ -102,23 +101,23 @@ pub inline fn Links.pick(
   pick = choose(junction.link_count)
   link = @links[junction.first_link + pick]
   is_inward = pick < junction.inward_links
-  (drum.wrap((2 * Int(is_inward) - 1) * (at - spots[link.other].sector - link.offset)), is_inward)
+  (drum.wrap((2 * Int(is_inward) - 1) * (at - spots[link.other] - link.offset)), is_inward)
 }
 
 // Returns how much the waiting would grow if a piece went `shift` sectors later than `from`. It
 // shows each passage to `visit` on the way.
 pub inline fn Links.price(
   self,
-  edit spots: Spots,
+  spots: Spots,
   piece: Word,
   from: Sector,
   shift: Sector,
-  visit: fn(edit Spots, Passage),
+  visit: fn(Passage),
 ) -> Int {
   number = @junction_numbers[piece]
   if number == 0 {
     rise = @sole[piece].price(spots, from, shift)
-    visit(edit spots, @sole[piece])
+    visit(@sole[piece])
     return rise
   }
 
@@ -126,14 +125,14 @@ pub inline fn Links.price(
   var rise = 0
   for n in 0..usual_passages {
     rise += junction.usual[n].price(spots, from, shift)
-    visit(edit spots, junction.usual[n])
+    visit(junction.usual[n])
   }
 
   if junction.unusual is some(at) {
     unusual = @unusual[at]
     for passage in unusual.passages {
       rise += passage.price(spots, from, shift)
-      visit(edit spots, passage)
+      visit(passage)
     }
 
     rise += unusual.drift * shift
@@ -145,9 +144,9 @@ pub inline fn Links.price(
 
 inline fn Toll.price(self, spots: Spots, piece: Word, from: Sector, shift: Sector) -> Int {
   (apart, change) = if piece == @from {
-    (Int(spots[@to].sector) - from, -shift)
+    (Int(spots[@to]) - from, -shift)
   } else {
-    (from - spots[@from].sector, shift)
+    (from - spots[@from], shift)
   }
 
   @waiting[drum.wrap(apart + change)] - @waiting[drum.wrap(apart)]

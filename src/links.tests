@@ -6,14 +6,14 @@ test "a price is what a full recalculation gives, however large the counts" (see
   // The larger one splits a link into several passages.
   profile = samples.repeated(Profile.of(program), each(u32(1), 50_000))
   links = Links.new(program, profile)
-  var layout = samples.scattered(program, seed), spots: Spots = [Spot { sector: 0 }; capacity]
-  for word in 0..capacity { spots[word].sector = u8(layout.sector_of(u16(word))) }
+  var layout = samples.scattered(program, seed), spots: Spots = [0; capacity]
+  for word in 0..capacity { spots[word] = u8(layout.sector_of(u16(word))) }
   for n, word in links.movable {
     (from, cost) = (layout.sector_of(word), profile.waiting(layout))
     to = drum.wrap(seed % 64 + 7 * n)
-    price = links.price(edit spots, word, from, drum.wait(from, to), (edit _, _) => {})
+    price = links.price(spots, word, from, drum.wait(from, to), _ => {})
     layout.swap(layout.addresses[word], layout.vacancy(to) else panic("the drum is nearly empty"))
-    spots[word].sector = u8(to)
+    spots[word] = u8(to)
     expect price == profile.waiting(layout) - cost
   }
 }

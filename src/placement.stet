@@ -6,7 +6,7 @@ part shove
 
 import ./drum { Address, Sector, Track, capacity }
 import ./layout { Layout }
-import ./links { Links, Passage, SmallSector, Spot, Spots }
+import ./links { Links, Passage, SmallSector, Spots }
 import ./profile { Profile }
 import ./program { Program, Table, Word }
 
@@ -31,7 +31,7 @@ pub fn Placement.new(program: Program, profile: Profile) -> Placement {
     layout,
     links: Links.new(program, profile),
     cost: profile.waiting(layout),
-    spots: [Spot { sector: 0 }; capacity],
+    spots: [0; capacity],
     room: [0; drum.sectors],
     is_table_word: [false; capacity],
     shove: Shove {},
@@ -46,7 +46,7 @@ pub fn Placement.new(program: Program, profile: Profile) -> Placement {
   placement
 }
 
-pub inline fn Placement.sector_of(self, word: Word) -> Sector { @spots[word].sector }
+pub inline fn Placement.sector_of(self, word: Word) -> Sector { @spots[word] }
 
 pub inline fn Placement.has_room(self, sector: Sector) -> Bool { @room[sector] > 0 }
 
@@ -68,7 +68,7 @@ pub inline fn Placement.try_vacancy(
 
   @cost += rise
   @layout.swap(@layout.addresses[word], @layout.vacancy(to) else panic("the sector has room"))
-  @spots[word].sector = u8(to)
+  @spots[word] = u8(to)
   @room[to] -= 1
   @room[from] += 1
   true
@@ -125,12 +125,12 @@ fn Placement.would_fit(self, table: Table, base: Address) -> Bool {
 // Changes a word's spot, and returns what that adds to the cost.
 inline fn Placement.relocate(edit self, word: Word, to: Sector) -> Int {
   rise = @price(word, @sector_of(word), to)
-  @spots[word].sector = u8(to)
+  @spots[word] = u8(to)
   rise
 }
 
-inline fn Placement.price(edit self, piece: Word, from: Sector, to: Sector) -> Int {
-  @links.price(edit @spots, piece, from, drum.wrap(to - from), (edit _, _) => {})
+inline fn Placement.price(self, piece: Word, from: Sector, to: Sector) -> Int {
+  @links.price(@spots, piece, from, drum.wrap(to - from), _ => {})
 }
 
 inline fn Placement.swap(edit self, a: Address, b: Address) {
@@ -138,9 +138,7 @@ inline fn Placement.swap(edit self, a: Address, b: Address) {
   @swaps.push((a, b))
 }
 
-inline fn Placement.reset_spot(edit self, word: Word) {
-  @spots[word] = Spot { sector: u8(@layout.sector_of(word)) }
-}
+inline fn Placement.reset_spot(edit self, word: Word) { @spots[word] = u8(@layout.sector_of(word)) }
 
 fn Placement.count_room(edit self) {
   for sector in 0..drum.sectors { @room[sector] = u8(@layout.vacancy_count(sector)) }

@@ -22,7 +22,8 @@ fn Placement.try_word(edit self, word: Word, at: Address, accepts: fn(Int) -> Bo
 fn Placement.matches_its_layout(self) -> Bool {
   words = @layout.word_count
   @swaps.is_empty()
-    and @spots[..words] == @layout.addresses[..words].map(at => Spot { sector: u8(at % 64) })
+    and @spots[..words] == @layout.addresses[..words].map(at => u8(at % 64))
+    and @shove.distances[..words].all(distance => distance == 0)
     and @room[..] == List.filled_by(64, sector => u8(@layout.vacancy_count(sector)))
 }
 

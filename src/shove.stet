@@ -11,11 +11,12 @@ pub type Direction = later | earlier
 pub const longest_shove = 24  // words
 pub type Reach = Size where 1 <= it <= longest_shove
 
-// `queue` has the words that the shove has reached, and `targets` the sectors that they're sent to.
-// `displaced` has those that they traded places with, and `traders` the last to trade its way into
-// each sector.
+// `queue` has the words that the shove has reached, `distances` how far each has to go, and
+// `targets` the sectors that they're sent to. `displaced` has those that they traded places with,
+// and `traders` the last to trade its way into each sector.
 type Shove {
   queue: [Word; capacity + 1] = [0; capacity + 1],
+  distances: [SmallSector; capacity] = [0; capacity],
   targets: [SmallSector; longest_shove] = [0; longest_shove],
   displaced: [Word; longest_shove] = [0; longest_shove],
   traders: [Word; drum.sectors] = [0; drum.sectors],
@@ -34,22 +35,22 @@ pub inline fn Placement.try_shove(
 ) -> Bool {
   room_before = @room
   @shove.queue[0] = first
-  @spots[first].distance = u8(distance)
+  @shove.distances[first] = u8(distance)
   var queued = 1, sent = 0, caught_up = 0, trades = 0, blocked = 0, traded = u64(0), rise = 0
   while sent < queued and sent < reach {
     word = @shove.queue[sent]
-    by = Int(@spots[word].distance)
+    by = Int(@shove.distances[word])
     from = @sector_of(word)
     shift = if direction is :later { by } else { drum.wrap(-by) }
-    price = @links.price(edit @spots, word, from, shift, (edit spots, passage) => {
+    price = @links.price(@spots, word, from, shift, passage => {
       (next, left) = match direction {
-        :later => (passage.after, by - passage.wait_after(spots, from))
-        :earlier => (passage.before, by - passage.wait_before(spots, from))
+        :later => (passage.after, by - passage.wait_after(@spots, from))
+        :earlier => (passage.before, by - passage.wait_before(@spots, from))
       }
 
       // Whether it joins the queue can't be predicted, so it's written there either way.
-      had = Int(spots[next].distance)
-      spots[next].distance = u8(max(had, left))
+      had = Int(@shove.distances[next])
+      @shove.distances[next] = u8(max(had, left))
       @shove.queue[queued] = next
       queued += Int((had == 0) & (left > 0))
     })
@@ -59,14 +60,14 @@ pub inline fn Placement.try_shove(
     if @has_room(to) {
       @room[to] -= 1
       @room[from] += 1
-      @spots[word].sector = u8(to)
+      @spots[word] = u8(to)
       rise += price
     } else {
       // The layout still knows who's there, unless this shove may have changed that.
       var other = @layout.occupants[drum.address(track, to)]
       if (traded >> to) % 2 == 1 {
         other = @shove.traders[to]
-      } else if @layout.is_blank(other) or @spots[other].distance > 0 {
+      } else if @layout.is_blank(other) or @shove.distances[other] > 0 {
         @catch_up(caught_up, sent, track)
         caught_up = sent
         other = @layout.occupants[drum.address(track, to)]
@@ -75,7 +76,7 @@ pub inline fn Placement.try_shove(
       if @is_table_word[other] {
         blocked += 1
       } else {
-        @spots[word].sector = u8(to)
+        @spots[word] = u8(to)
         rise += price + @relocate(other, from)
         traded |= u64(1) << to
         @shove.traders[to] = word
@@ -97,7 +98,12 @@ pub inline fn Placement.try_shove(
     while @swaps.pop() is some((a, b)) { @layout.swap(a, b) }
   }
 
-  for n in 0..queued { @reset_spot(@shove.queue[n]) }
+  for n in 0..queued {
+    word = @shove.queue[n]
+    @reset_spot(word)
+    @shove.distances[word] = 0
+  }
+
   for n in 0..trades { @reset_spot(@shove.displaced[n]) }
   is_kept
 }
