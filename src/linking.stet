@@ -4,36 +4,12 @@ part of links
 // A link as the profile has it, seen from one end.
 data Flow { other: Word, lead: u8, count: Size }
 
-// Says which piece each word is part of.
-type Pieces { first_word: List<Word>, is_table: List<Bool> }
-
-fn Pieces.of(program: Program) -> Pieces {
-  var pieces = Pieces {
-    first_word: List.filled_by(capacity, word => u16(word)),
-    is_table: List.filled(capacity, false),
-  }
-
-  for table in program.tables {
-    pieces.first_word[table.first..table.first + table.size].fill(table.first)
-    pieces.is_table[table.first..table.first + table.size].fill(true)
-  }
-
-  pieces
-}
-
-// Returns a transition between words as one between their pieces, whose gap is the link's lead.
-fn Pieces.link(self, step: Transition) -> Transition {
-  (from, to) = (@first_word[step.from], @first_word[step.to])
-  lead = drum.wrap(Int(step.from - from) + step.gap - (step.to - to))
-  Transition { from, to, gap: u8(lead), count: step.count }
-}
-
 // Returns the links at one end of a word, from the positions of its transitions.
-fn Pieces.flows(self, profile: Profile, word: Word, positions: [u32]) -> List<Flow> {
+fn flows_of(pieces: Pieces, profile: Profile, word: Word, positions: [u32]) -> List<Flow> {
   var flows = List<Flow>()
   for at in positions {
     // No move changes the wait between a piece and itself.
-    link = @link(profile.transitions[at])
+    link = pieces.link(profile.transitions[at])
     if link.from == link.to { continue }
 
     // Entries of a table that are a whole track apart share a link.
@@ -88,8 +64,8 @@ pub fn Links.new(program: Program, profile: Profile) -> Links {
   departures = ByWord.new(profile, pieces, step => step.from)
   for n in 0..capacity {
     word = u16(n)
-    inward = pieces.flows(profile, word, arrivals.of(word))
-    outward = pieces.flows(profile, word, departures.of(word))
+    inward = flows_of(pieces, profile, word, arrivals.of(word))
+    outward = flows_of(pieces, profile, word, departures.of(word))
     if inward.size + outward.size > 0 { links.add_word(word, inward, outward, pieces.is_table) }
   }
 

@@ -1,14 +1,12 @@
 // The profile, indexed by what can be moved, so that a move is priced from its own links alone.
 //
-// A *piece* is a table, or a word that isn't in one, and goes by its first word. A *link* is a
-// transition between two pieces.
-//
 // The run leaves a word as often as it arrives, so a word's links pair off into *passages*. Moving
 // the word lengthens one of a passage's waits by as much as it shortens the other. So the cost only
 // changes where a wait wraps round, and then by whole revolutions.
 part linking
 
 import ./drum { Sector, capacity }
+import ./pieces { Pieces }
 import ./profile { Profile, Transition }
 import ./program { Program, Word }
 

@@ -67,8 +67,23 @@ fn is_in_its_table(program: Program, instruction: Word, entry: Word) -> Bool {
   program.tables.any(table => table.first == first and first <= entry < first + table.size)
 }
 
+// All the waiting on a transition, when its two words are in these sectors.
+pub spec fn Transition.waiting_between(self, from: Int, to: Int) -> Int {
+  @count * (to - from - @gap).floor_mod(drum.sectors)
+}
+
+pub spec fn Transition.waiting(self, layout: Layout) -> Int {
+  @waiting_between(layout.sector_of(@from), layout.sector_of(@to))
+}
+
+pub spec fn Profile.cost(self, layout: Layout) -> Int {
+  @transitions.sum(step => step.waiting(layout))
+}
+
 // The full calculation of a layout's cost: all the word times that a run would spend waiting.
 pub fn Profile.waiting(self, layout: Layout) -> Int {
+  claim result == @cost(layout)
+
   @transitions.sum(step => {
     Int(step.count) * drum.wait(layout.sector_of(step.from) + step.gap, layout.sector_of(step.to))
   })

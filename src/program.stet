@@ -49,12 +49,44 @@ pub fn Program.size(self) -> Size { @code.size + @numbers.size }
 
 pub fn Program.naive_layout(self) -> Layout { Layout.naive(@size()) }
 
-pub fn Program.has_whole_tables(self, layout: Layout) -> Bool {
-  @tables.all(table => {
-    every word in Int(table.first)..table.first + table.size {
-      Int(layout.addresses[word]) - layout.addresses[table.first] == word - table.first
+// Each entry of a table is as far from its first as it was written.
+pub spec fn Program.tables_are_whole(self, layout: Layout) -> Bool {
+  every table in @tables { table.is_whole(layout) }
+}
+
+pub spec fn Table.is_whole(self, layout: Layout) -> Bool {
+  every word: Word {
+    if @has(word) {
+      layout.addresses[word] - layout.addresses[@first] == word - @first
     }
-  })
+  }
+}
+
+fn Program.has_whole_tables(self, layout: Layout) -> Bool {
+  claim result == @tables_are_whole(layout)
+
+  for table in @tables {
+    if not table.check_whole(layout) { return false }
+  }
+
+  true
+}
+
+fn Table.check_whole(self, layout: Layout) -> Bool {
+  require @size <= drum.capacity - @first
+  claim result == @is_whole(layout)
+
+  base = Int(layout.addresses[@first])
+  for entry in 0..@size {
+    invariant every word in Int(@first)..@first + entry {
+      layout.addresses[word] - base == word - @first
+    }
+
+    word: Word = u16(@first + entry)
+    if layout.addresses[word] != base + entry { return false }
+  }
+
+  true
 }
 
 // Returns what's on the drum when the words are placed by `layout`.
