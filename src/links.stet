@@ -3,7 +3,7 @@
 // The run leaves a word as often as it arrives, so a word's links pair off into *passages*. Moving
 // the word lengthens one of a passage's waits by as much as it shortens the other. So the cost only
 // changes where a wait wraps round, and then by whole revolutions.
-part linking
+part linking, pricing
 
 import ./drum { Sector, capacity }
 import ./pieces { Pieces }
@@ -31,11 +31,7 @@ pub inline fn Passage.wait_after(self, spots: Spots, at: Sector) -> Sector {
 
 // Returns how much the waiting would grow if the word in the middle were `shift` sectors later.
 inline fn Passage.price(self, spots: Spots, at: Sector, shift: Sector) -> Int {
-  claim result
-    == @count * (
-      (@wait_before(spots, at) + shift).floor_mod(drum.sectors) - @wait_before(spots, at)
-        + (@wait_after(spots, at) - shift).floor_mod(drum.sectors) - @wait_after(spots, at)
-    )
+  claim result == @rise(spots, at, shift)
 
   // Each is a revolution if that wait wraps round, and otherwise 0.
   lost = (@wait_after(spots, at) - shift) & drum.sectors
@@ -112,6 +108,10 @@ pub inline fn Links.price(
   shift: Sector,
   visit: fn(Passage),
 ) -> Int {
+  proved require from == spots[piece]
+  claim result == @quote(Trial { spots, piece, shift })
+
+  spec trial = Trial { spots, piece, shift }
   number = @junction_numbers[piece]
   if number == 0 {
     rise = @sole[piece].price(spots, from, shift)
@@ -122,25 +122,38 @@ pub inline fn Links.price(
   junction = @junctions[number - 1]
   var rise = 0
   for n in 0..usual_passages {
+    invariant rise == trial.passages_rise(junction.usual[..n])
+
     rise += junction.usual[n].price(spots, from, shift)
     visit(junction.usual[n])
   }
 
   if junction.unusual is some(at) {
     unusual = @unusual[at]
-    for passage in unusual.passages {
+    spec usual_rise = rise
+    for n, passage in unusual.passages {
+      invariant rise == usual_rise + trial.passages_rise(unusual.passages[..n])
+
       rise += passage.price(spots, from, shift)
       visit(passage)
     }
 
     rise += unusual.drift * shift
-    for toll in unusual.tolls { rise += @tolls[toll].price(spots, piece, from, shift) }
+    spec before_tolls = rise
+    for n, toll in unusual.tolls {
+      invariant rise == before_tolls + trial.tolls_rise(@tolls, unusual.tolls[..n])
+
+      rise += @tolls[toll].price(spots, piece, from, shift)
+    }
   }
 
   rise
 }
 
 inline fn Toll.price(self, spots: Spots, piece: Word, from: Sector, shift: Sector) -> Int {
+  proved require from == spots[piece]
+  claim result == Trial { spots, piece, shift }.toll_rise(self)
+
   (apart, change) = if piece == @from {
     (Int(spots[@to]) - from, -shift)
   } else {
