@@ -4,89 +4,347 @@ part of links
 // A link as the profile has it, seen from one end.
 data Flow { other: Word, lead: u8, count: Size }
 
-// Returns the links at one end of a word, from the positions of its transitions.
-fn flows_of(pieces: Pieces, profile: Profile, word: Word, positions: [u32]) -> List<Flow> {
+// Returns the links at one end of a word that isn't in a table.
+fn flows_of(pieces: Pieces, profile: Profile, by_word: ByWord, word: Word) -> List<Flow> {
+  proved require not pieces.is_table[word] and by_word.lists(profile, word)
+  claim every flow in result {
+    flow.other != word
+      and if profile.stays_below(pieces.word_count) {
+        flow.other < pieces.word_count and word < pieces.word_count
+      }
+  }
+
+  claim every trial: Trial {
+    every kind: Kind {
+      if trial.piece == word and kind.end == by_word.end {
+        trial.flows_share(pieces, kind, result)
+          == trial.steps_share(pieces, kind, profile.transitions)
+      }
+    }
+  }
+
   var flows = List<Flow>()
-  for at in positions {
+  positions = by_word.of(word)
+  for n, at in positions {
+    invariant every flow in flows {
+      flow.other != word
+        and if profile.stays_below(pieces.word_count) {
+          flow.other < pieces.word_count and word < pieces.word_count
+        }
+    }
+
+    invariant every trial: Trial {
+      every kind: Kind {
+        if trial.piece == word and kind.end == by_word.end {
+          trial.flows_share(pieces, kind, flows)
+            == trial.positions_share(pieces, kind, profile.transitions, positions[..n])
+        }
+      }
+    }
+
+    prove profile.transitions[at].word_at(by_word.end) == word
+
     // No move changes the wait between a piece and itself.
     link = pieces.link(profile.transitions[at])
     if link.from == link.to { continue }
 
-    // Entries of a table that are a whole track apart share a link.
-    other = if link.from == word { link.to } else { link.from }
-    match flows.find_where(flow => flow.other == other and flow.lead == link.gap) {
-      some(known) => flows[known].count += link.count
-      none => flows.push(Flow { other, lead: link.gap, count: link.count })
+    other = link.word_at(by_word.end.opposite())
+    merge(edit flows, Flow { other, lead: link.gap, count: link.count })
+  }
+
+  prove every trial: Trial {
+    every kind: Kind {
+      if trial.piece == word and kind.end == by_word.end {
+        trial.flows_share(pieces, kind, flows)
+          == trial.steps_share(pieces, kind, profile.transitions)
+      }
     }
+  } by {
+    positions_miss_nothing(trial, pieces, kind, profile.transitions, 0, positions)
   }
 
   flows
 }
 
+// Entries of a table that are a whole track apart share a link.
+fn merge(edit flows: List<Flow>, added: Flow) {
+  claim every n, flow in flows {
+    flow.other == if n < old flows.size { (old flows)[n].other } else { added.other }
+  }
+
+  claim every trial: Trial {
+    every pieces: Pieces {
+      every kind: Kind {
+        trial.flows_share(pieces, kind, flows)
+          == trial.flows_share(pieces, kind, old flows) + trial.flow_share(pieces, kind, added)
+      }
+    }
+  }
+
+  match flows.find_where(flow => flow.other == added.other and flow.lead == added.lead) {
+    some(known) => flows[known].count += added.count
+    none => flows.push(added)
+  }
+}
+
 // The positions of a profile's transitions, sorted by the word at one end. Those that have a table
 // at that end are left out.
-type ByWord { positions: List<u32>, starts: List<u32> }
+type ByWord { end: End, positions: List<u32>, starts: List<u32> }
 
-fn ByWord.new(profile: Profile, pieces: Pieces, word_of: fn(Transition) -> Word) -> ByWord {
-  var starts = List.filled(capacity + 1, u32(0))
-  for step in profile.transitions {
-    if not pieces.is_table[word_of(step)] { starts[word_of(step)] += 1 }
-  }
+spec fn ByWord.lists(self, profile: Profile, word: Word) -> Bool {
+  @starts.size == capacity + 1
+    and @starts[word] <= @starts[word + 1] <= @positions.size
+    and are_the_same(
+      @positions[@starts[word]..@starts[word + 1]],
+      positions_of(profile.transitions, @end, word, 0),
+    )
+}
 
-  for word in 0..capacity { starts[word + 1] += starts[word] }
+fn ByWord.new(profile: Profile, pieces: Pieces, end: End) -> ByWord {
+  claim result.end == end
+  claim every word: Word { pieces.is_table[word] or result.lists(profile, word) }
 
+  spec steps = profile.transitions
+  var starts = running_counts(profile, pieces, end)
+  spec ends = starts
   var positions = List.filled(starts[capacity], u32(0))
   for at, step in reverse profile.transitions {
-    word = word_of(step)
+    invariant starts.size == capacity + 1
+      and positions.size == ends[capacity]
+      and starts[capacity] == ends[capacity]
+    invariant every word: Word {
+      starts[word]
+        == ends[word]
+          - if pieces.is_table[word] { 0 } else { positions_of(steps, end, word, at).size }
+    }
+
+    invariant every word: Word {
+      if not pieces.is_table[word] {
+        every n in Int(starts[word])..ends[word] {
+          positions[n] == positions_of(steps, end, word, at)[n - starts[word]]
+        }
+      }
+    }
+
+    prove every word: Word {
+      positions_of(steps, end, word, at).size <= steps.count(each => each.word_at(end) == word)
+        and positions_of(steps, end, word, at + 1).size
+          <= steps.count(each => each.word_at(end) == word)
+    } by {
+      positions_are_counted(steps, end, word, at)
+      positions_are_counted(steps, end, word, at + 1)
+    }
+
+    word = step.word_at(end)
     if pieces.is_table[word] { continue }
     starts[word] -= 1
+    prove starts[word] >= ends[word] - listed(pieces, steps, end, word)
+    prove every other: Word {
+      other == word or starts[word] < starts[other] or ends[other] <= starts[word]
+    } by {
+      prove starts[other] >= ends[other] - listed(pieces, steps, end, other)
+      cases other < word
+    }
+
     positions[starts[word]] = u32(at)
+    prove every other: Word {
+      other == word
+        or positions_of(steps, end, other, at) == positions_of(steps, end, other, at + 1)
+    }
+
+    prove positions_of(steps, end, word, at) == [at] + positions_of(steps, end, word, at + 1)
+    prove every n in Int(starts[word])..ends[word] {
+      positions[n] == positions_of(steps, end, word, at)[n - starts[word]]
+    }
   }
 
-  ByWord { positions, starts }
+  prove every word: Word {
+    starts[word] == ends[word] - listed(pieces, steps, end, word)
+  } by {
+    positions_are_counted(steps, end, word, 0)
+  }
+
+  prove every word in 0..capacity { starts[word + 1] == ends[word] }
+
+  ByWord { end, positions, starts }
+}
+
+spec fn listed(pieces: Pieces, steps: [Transition], end: End, word: Int) -> Int {
+  claim result >= 0
+
+  if pieces.is_table.get(word) != false {
+    0
+  } else {
+    steps.count(step => step.word_at(end) == word)
+  }
+}
+
+// Returns where each word's positions end.
+fn running_counts(profile: Profile, pieces: Pieces, end: End) -> List<u32> {
+  spec steps = profile.transitions
+  claim result.size == capacity + 1 and result[0] == listed(pieces, steps, end, 0)
+  claim every word in 1..capacity + 1 {
+    result[word] == result[word - 1] + listed(pieces, steps, end, word)
+  }
+
+  claim every later in 0..capacity + 1 {
+    every earlier in 0..later {
+      result[earlier] <= result[later] - listed(pieces, steps, end, later)
+    }
+  }
+
+  var counts = List.filled(capacity + 1, u32(0))
+  for at, step in profile.transitions {
+    invariant counts.size == capacity + 1
+    invariant every word in 0..capacity + 1 {
+      counts[word] == listed(pieces, steps[..at], end, word)
+    }
+
+    if not pieces.is_table[step.word_at(end)] { counts[step.word_at(end)] += 1 }
+  }
+
+  for done in 0..capacity {
+    invariant counts.size == capacity + 1 and counts[0] == listed(pieces, steps, end, 0)
+    invariant every word in done + 1..capacity + 1 {
+      counts[word] == listed(pieces, steps, end, word)
+    }
+
+    invariant every word in 1..done + 1 {
+      counts[word] == counts[word - 1] + listed(pieces, steps, end, word)
+    }
+
+    invariant every later in 0..done + 1 {
+      every earlier in 0..later {
+        counts[earlier] <= counts[later] - listed(pieces, steps, end, later)
+      }
+    }
+
+    counts[done + 1] += counts[done]
+  }
+
+  counts
 }
 
 fn ByWord.of(self, word: Word) -> [u32] { @positions[@starts[word]..@starts[word + 1]] }
 
-pub fn Links.new(program: Program, profile: Profile) -> Links {
-  pieces = Pieces.of(program)
+pub fn Links.new(pieces: Pieces, profile: Profile) -> Links {
+  require profile.stays_below(pieces.word_count)
+  claim result.are_of(pieces, profile)
+
+  spec steps = profile.transitions
   var links = Links { sole: [empty_passage(0); capacity], junction_numbers: [0; capacity] }
-  for step in profile.transitions {
+  for at, step in profile.transitions {
+    invariant every trial: Trial {
+      trial.all_tolls_rise(links.tolls) == trial.rise_at_tables(pieces, steps[..at])
+    }
+
     link = pieces.link(step)
     if link.from != link.to and (pieces.is_table[link.from] or pieces.is_table[link.to]) {
       links.add_to_toll(link)
     }
   }
 
-  for table in program.tables { links.add_junction(table.first, [], [], []) }
-
-  arrivals = ByWord.new(profile, pieces, step => step.to)
-  departures = ByWord.new(profile, pieces, step => step.from)
+  spec tolls = links.tolls
+  arrivals = ByWord.new(profile, pieces, :arrival)
+  departures = ByWord.new(profile, pieces, :departure)
   for n in 0..capacity {
+    invariant links.tolls == tolls
+    invariant every word in links.movable { pieces.is_loose(word) }
+    invariant every word in n..capacity {
+      links.junction_numbers[word] == 0 and links.sole[word].count == 0
+    }
+
+    invariant every word: Word { word >= n or links.describe(word, pieces, profile) }
+
     word = u16(n)
-    inward = flows_of(pieces, profile, word, arrivals.of(word))
-    outward = flows_of(pieces, profile, word, departures.of(word))
-    if inward.size + outward.size > 0 { links.add_word(word, inward, outward, pieces.is_table) }
+    if pieces.is_table[word] {
+      // A table's links are all on its first word.
+      if pieces.first_word[word] == word { links.add_junction(word, [], [], []) }
+      prove every trial: Trial {
+        if trial.piece == word { links.quote(trial) == trial.rise(pieces, profile) }
+      } by {
+        the_kinds_share_the_rise(trial, pieces, profile)
+      }
+    } else {
+      inward = flows_of(pieces, profile, arrivals, word)
+      outward = flows_of(pieces, profile, departures, word)
+      prove every trial: Trial {
+        if trial.piece == word {
+          trial.all_tolls_rise(links.tolls) == trial.both_shares(pieces, true, inward, outward)
+        }
+      } by {
+        the_kinds_share_the_rise(trial, pieces, profile)
+      }
+
+      links.add_word(word, inward, outward, pieces)
+      prove every trial: Trial {
+        if trial.piece == word { links.quote(trial) == trial.rise(pieces, profile) }
+      } by {
+        the_kinds_share_the_rise(trial, pieces, profile)
+      }
+    }
   }
 
   links
 }
 
 fn Links.add_to_toll(edit self, link: Transition) {
+  proved require link.from != link.to
+  claim every trial: Trial {
+    trial.all_tolls_rise(@tolls) == trial.all_tolls_rise(old @tolls) + trial.link_rise(link)
+  }
+
   Transition { from, to, gap, count } = link
   at = @tolls.find_last_where(toll => toll.from == from and toll.to == to) else @tolls.size
   if at == @tolls.size { @tolls.push(Toll { from, to, waiting: [0; drum.sectors] }) }
-  for apart in 0..drum.sectors { @tolls[at].waiting[apart] += count * drum.wrap(apart - gap) }
+  spec before = @tolls
+  @tolls[at].add(gap, count)
+  prove every trial: Trial {
+    trial.all_tolls_rise(@tolls) == trial.all_tolls_rise(before) + trial.link_rise(link)
+  } by {
+    a_toll_gains_its_link(trial, before[at], @tolls[at], link)
+  }
 }
 
-fn Links.add_word(edit self, word: Word, inward: [Flow], outward: [Flow], is_table: [Bool]) {
-  @movable.push(word)
-  passages = paired(
-    word,
-    inward.filter(flow => not is_table[flow.other]),
-    outward.filter(flow => not is_table[flow.other]),
-  )
+fn Toll.add(edit self, lead: u8, count: u32) {
+  claim @from == old @from and @to == old @to
+  claim every apart in 0..drum.sectors {
+    @waiting[apart] == (old @waiting)[apart] + count * (apart - lead).floor_mod(drum.sectors)
+  }
 
+  for apart in 0..drum.sectors { @waiting[apart] += count * drum.wrap(apart - lead) }
+}
+
+fn Links.add_word(edit self, word: Word, inward: [Flow], outward: [Flow], pieces: Pieces) {
+  proved require @junction_numbers[word] == 0
+  proved require every flow in inward + outward { flow.other != word }
+  proved require every trial: Trial {
+    if trial.piece == word {
+      trial.all_tolls_rise(@tolls) == trial.both_shares(pieces, true, inward, outward)
+    }
+  }
+
+  claim @only_differ_at(old self, word)
+  claim @movable == old @movable + if inward.size + outward.size > 0 { [word] } else { [] }
+  claim every trial: Trial {
+    if trial.piece == word {
+      @quote(trial)
+        == trial.both_shares(pieces, false, inward, outward) + trial.all_tolls_rise(@tolls)
+    }
+  }
+
+  claim if pieces.is_loose(word)
+      and every flow in inward + outward { flow.other < pieces.word_count } {
+    are_loose(pieces, @usual_of(word)) and are_loose(pieces, @unusual_of(word).passages)
+  }
+
+  if inward.size + outward.size == 0 {
+    @sole[word] = empty_passage(word)
+    return
+  }
+
+  @movable.push(word)
+  passages = paired(word, between_words(inward, pieces), between_words(outward, pieces))
   if (inward.size, outward.size) == (1, 1)
       and passages is [only]
       and only.before != word
@@ -97,6 +355,19 @@ fn Links.add_word(edit self, word: Word, inward: [Flow], outward: [Flow], is_tab
   }
 }
 
+// Leaves out the links with tables, which the tolls have.
+fn between_words(flows: [Flow], pieces: Pieces) -> List<Flow> {
+  claim every flow in result { flows.has(flow) and not pieces.is_table[flow.other] }
+  claim every trial: Trial {
+    every end: End {
+      trial.flows_rise(end, result)
+        == trial.flows_share(pieces, Kind { end, is_with_table: false }, flows)
+    }
+  }
+
+  flows.filter(flow => not pieces.is_table[flow.other])
+}
+
 fn Links.add_junction(
   edit self,
   piece: Word,
@@ -104,6 +375,17 @@ fn Links.add_junction(
   inward: [Flow],
   outward: [Flow],
 ) {
+  claim @only_differ_at(old self, piece)
+  claim every trial: Trial {
+    if trial.piece == piece {
+      @quote(trial) == trial.net_passages_rise(passages) + trial.all_tolls_rise(@tolls)
+    }
+  }
+
+  claim every passage in @usual_of(piece) + @unusual_of(piece).passages {
+    passage == empty_passage(piece) or passages.has(passage)
+  }
+
   var junction = Junction {
     usual: [empty_passage(piece); usual_passages],
     first_link: u32(@links.size),
@@ -120,14 +402,28 @@ fn Links.add_junction(
     @links.push(Link { other: flow.other, offset: -i8(flow.lead) })
   }
 
-  var unusual = Unusual { passages: [], drift: 0, tolls: [] }
-  for n, passage in passages {
-    if n < usual_passages { junction.usual[n] = passage } else { unusual.passages.push(passage) }
-    unusual.drift += passage.count * (Int(passage.after == piece) - Int(passage.before == piece))
+  usual_count = min(passages.size, usual_passages)
+  for n in 0..usual_count { junction.usual[n] = passages[n] }
+  unusual = Unusual {
+    passages: passages[usual_count..],
+    drift: passages.sum(passage => passage.drift(piece)),
+    tolls: tolls_at(@tolls, piece),
   }
 
-  for n, toll in @tolls {
-    if toll.from == piece or toll.to == piece { unusual.tolls.push(n) }
+  prove every trial: Trial {
+    if trial.piece == piece {
+      trial.passages_rise(junction.usual[..])
+          + trial.passages_rise(unusual.passages)
+          + unusual.drift * trial.shift
+        == trial.net_passages_rise(passages)
+    }
+  } by {
+    drift_is_taken_back(trial, passages)
+    prove passages == passages[..usual_count] + unusual.passages
+    prove trial.passages_rise(junction.usual[..])
+        == trial.passages_rise(passages[..usual_count]) by {
+      cases usual_count
+    }
   }
 
   if unusual != Unusual { passages: [], drift: 0, tolls: [] } {
@@ -139,11 +435,74 @@ fn Links.add_junction(
   @junction_numbers[piece] = u16(@junctions.size)
 }
 
+// Returns the positions of the tolls that have a piece at either end.
+fn tolls_at(tolls: [Toll], piece: Word) -> List<Size> {
+  claim every trial: Trial {
+    if trial.piece == piece {
+      trial.tolls_rise(tolls, result) == trial.all_tolls_rise(tolls)
+    }
+  }
+
+  var positions = List<Size>()
+  for n, toll in tolls {
+    invariant every trial: Trial {
+      if trial.piece == piece {
+        trial.tolls_rise(tolls, positions) == trial.all_tolls_rise(tolls[..n])
+      }
+    }
+
+    if toll.from == piece or toll.to == piece { positions.push(n) }
+  }
+
+  positions
+}
+
+// A piece that stands in for a neighbor seems to gain or lose the whole shift. This takes that
+// back.
+fn Passage.drift(self, piece: Word) -> Int {
+  @count * (Int(@after == piece) - Int(@before == piece))
+}
+
 // Pairs off a word's arrivals with its departures, keeping the order of both, since a shove goes
 // through them in that order. Where one side runs out, the word stands in for it.
 fn paired(word: Word, inward: [Flow], outward: [Flow]) -> List<Passage> {
+  proved require every flow in inward + outward { flow.other != word }
+  claim every trial: Trial {
+    if trial.piece == word {
+      trial.net_passages_rise(result)
+        == trial.flows_rise(:arrival, inward) + trial.flows_rise(:departure, outward)
+    }
+  }
+
+  claim every passage in result {
+    (passage.before == word or any flow in inward { flow.other == passage.before })
+      and (passage.after == word or any flow in outward { flow.other == passage.after })
+  }
+
   var passages = List<Passage>(), arrivals = inward.reversed(), departures = outward.reversed()
   while not (arrivals.is_empty() and departures.is_empty()) {
+    invariant every left in arrivals {
+      any flow in inward { flow.other == left.other }
+    }
+
+    invariant every left in departures {
+      any flow in outward { flow.other == left.other }
+    }
+
+    invariant every passage in passages {
+      (passage.before == word or any flow in inward { flow.other == passage.before })
+        and (passage.after == word or any flow in outward { flow.other == passage.after })
+    }
+
+    invariant every trial: Trial {
+      if trial.piece == word {
+        trial.net_passages_rise(passages)
+            + trial.flows_rise(:arrival, arrivals)
+            + trial.flows_rise(:departure, departures)
+          == trial.flows_rise(:arrival, inward) + trial.flows_rise(:departure, outward)
+      }
+    }
+
     var passage = Passage { ..empty_passage(word), count: u16.max_value() }
     if arrivals.last() is some(flow) {
       passage.before = flow.other
@@ -157,6 +516,16 @@ fn paired(word: Word, inward: [Flow], outward: [Flow]) -> List<Passage> {
       passage.count = u16(min(flow.count, passage.count))
     }
 
+    prove every trial: Trial {
+      if trial.piece == word {
+        trial.net_rise(passage)
+          == trial.last_rise(:arrival, arrivals, passage.count)
+            + trial.last_rise(:departure, departures, passage.count)
+      }
+    } by {
+      a_passage_is_two_sides(trial, passage)
+    }
+
     use_up(edit arrivals, passage.count)
     use_up(edit departures, passage.count)
     passages.push(passage)
@@ -166,6 +535,16 @@ fn paired(word: Word, inward: [Flow], outward: [Flow]) -> List<Passage> {
 }
 
 fn use_up(edit flows: List<Flow>, count: Size) {
+  proved require if flows.last() is some(flow) { count <= flow.count }
+  claim flows.size <= old flows.size
+    and every n, flow in flows { flow.other == (old flows)[n].other }
+  claim every trial: Trial {
+    every end: End {
+      trial.flows_rise(end, flows)
+        == trial.flows_rise(end, old flows) - trial.last_rise(end, old flows, count)
+    }
+  }
+
   flow = flows.pop() else return
   if flow.count > count { flows.push(Flow { ..flow, count: flow.count - count }) }
 }

@@ -6,9 +6,10 @@
 part linking, pricing
 
 import ./drum { Sector, capacity }
-import ./pieces { Pieces }
-import ./profile { Profile, Transition }
-import ./program { Program, Word }
+import ./layout { Layout }
+import ./pieces { Pieces, a_link_waits_as_its_transition }
+import ./profile { End, Profile, Transition }
+import ./program { Word }
 
 // Each word's sector while a move is tried.
 pub type SmallSector = u8 where it < drum.sectors
@@ -71,6 +72,10 @@ pub type Links {
   links: List<Link> = [],
   pub readonly movable: List<Word> = [],
 }
+  claim every word: Word { @junction_numbers[word] <= @junctions.size }
+  claim every junction in @junctions {
+    if junction.unusual is some(at) { at < @unusual.size }
+  }
 
 // Returns the wait on one of a movable word's links, and whether it's an inward one. `choose` is
 // told how many there are. They're numbered inward ones first, in the order the run first took

@@ -13,7 +13,9 @@ pub type Pieces {
 } where first_word.size == capacity, is_table.size == capacity
   claim every word in 0..capacity {
     if @is_table[word] {
-      word < @word_count and @is_table[@first_word[word]]
+      word < @word_count
+        and @is_table[@first_word[word]]
+        and @first_word[@first_word[word]] == @first_word[word]
     } else {
       @first_word[word] == word
     }

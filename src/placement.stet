@@ -7,6 +7,7 @@ part shove
 import ./drum { Address, Sector, Track, capacity }
 import ./layout { Layout }
 import ./links { Links, Passage, SmallSector, Spots }
+import ./pieces { Pieces }
 import ./profile { Profile }
 import ./program { Program, Table, Word }
 
@@ -29,7 +30,7 @@ pub fn Placement.new(program: Program, profile: Profile) -> Placement {
   layout = program.naive_layout()
   var placement = Placement {
     layout,
-    links: Links.new(program, profile),
+    links: Links.new(Pieces.of(program), profile),
     cost: profile.waiting(layout),
     spots: [0; capacity],
     room: [0; drum.sectors],

@@ -55,3 +55,270 @@ pub spec fn Links.quote(self, trial: Trial) -> Int {
     + unusual.drift * trial.shift
     + trial.tolls_rise(@tolls, unusual.tolls)
 }
+
+// How much longer the piece's wait gets, on one link.
+spec fn Trial.stretch(self, end: End, other: Word, lead: u8) -> Int {
+  match end {
+    :arrival => lengthening(Int(@spots[@piece]) - @spots[other] - lead, @shift)
+    :departure => lengthening(Int(@spots[other]) - @spots[@piece] - lead, -@shift)
+  }
+}
+
+spec fn Trial.link_rise(self, link: Transition) -> Int {
+  if link.from == link.to { return 0 }
+  if link.to == @piece { return link.count * @stretch(:arrival, link.from, link.gap) }
+  if link.from == @piece { link.count * @stretch(:departure, link.to, link.gap) } else { 0 }
+}
+
+spec fn Trial.flows_rise(self, end: End, flows: [Flow]) -> Int {
+  flows.sum(flow => flow.count * @stretch(end, flow.other, flow.lead))
+}
+
+spec fn Trial.all_tolls_rise(self, tolls: [Toll]) -> Int {
+  tolls.sum(toll => if toll.from == @piece or toll.to == @piece { @toll_rise(toll) } else { 0 })
+}
+
+spec fn Trial.net_rise(self, passage: Passage) -> Int {
+  passage.rise(@spots, @spots[@piece], @shift) + passage.drift(@piece) * @shift
+}
+
+spec fn Trial.net_passages_rise(self, passages: [Passage]) -> Int {
+  passages.sum(passage => @net_rise(passage))
+}
+
+// The rise on one visit to a passage's side, which is none if the piece stands in there.
+spec fn Trial.side(self, end: End, other: Word, lead: u8) -> Int {
+  if other == @piece { 0 } else { @stretch(end, other, lead) }
+}
+
+proof fn a_passage_is_two_sides(trial: Trial, passage: Passage) {
+  require if passage.before == trial.piece { passage.lead_in == 0 }
+  require if passage.after == trial.piece { passage.lead_out == 1 }
+  claim trial.net_rise(passage)
+    == passage.count * trial.side(:arrival, passage.before, passage.lead_in)
+      + passage.count * trial.side(:departure, passage.after, passage.lead_out)
+}
+
+spec fn Trial.last_rise(self, end: End, flows: [Flow], count: Int) -> Int {
+  if flows.last() is some(flow) { count * @stretch(end, flow.other, flow.lead) } else { 0 }
+}
+
+proof fn a_toll_gains_its_link(trial: Trial, before: Toll, after: Toll, link: Transition) {
+  require link.from != link.to, before.from == link.from, before.to == link.to
+  require after.from == link.from, after.to == link.to
+  require every apart in 0..drum.sectors {
+    after.waiting[apart] == before.waiting[apart] + link.waiting_between(0, apart)
+  }
+
+  claim if trial.piece == link.from or trial.piece == link.to {
+    trial.toll_rise(after) == trial.toll_rise(before) + trial.link_rise(link)
+  }
+}
+
+// What a trial really adds to the waiting.
+pub spec fn Trial.rise(self, pieces: Pieces, profile: Profile) -> Int {
+  profile.transitions.sum(step => @link_rise(pieces.link(step)))
+}
+
+// A full recalculation, from the sectors of the pieces' first words.
+pub spec fn waiting_at(spots: [SmallSector], pieces: Pieces, profile: Profile) -> Int {
+  opaque
+  profile.transitions.sum(step => link_waiting(spots, pieces.link(step)))
+}
+
+spec fn link_waiting(spots: [SmallSector], link: Transition) -> Int {
+  link.waiting_between(spots.get(link.from) else 0, spots.get(link.to) else 0)
+}
+
+// A piece's price is what a full recalculation gives, wherever the other pieces are.
+pub proof fn a_quote_is_the_change(
+  links: Links,
+  pieces: Pieces,
+  profile: Profile,
+  trial: Trial,
+  moved: [SmallSector],
+) {
+  require links.are_of(pieces, profile)
+  require moved == trial.spots[..].with_item_at(
+    trial.piece,
+    u8(drum.wrap(trial.spots[trial.piece] + trial.shift)),
+  )
+  claim links.quote(trial)
+    == waiting_at(moved, pieces, profile) - waiting_at(trial.spots, pieces, profile)
+
+  prove links.describe(trial.piece, pieces, profile)
+  prove every link: Transition {
+    trial.link_rise(link) == link_waiting(moved, link) - link_waiting(trial.spots, link)
+  }
+}
+
+// Blank words' spots don't matter.
+pub proof fn spots_give_the_cost(
+  spots: [SmallSector],
+  pieces: Pieces,
+  profile: Profile,
+  layout: Layout,
+) {
+  require pieces.are_whole(layout), profile.stays_below(pieces.word_count), spots.size == capacity
+  require every word: Word {
+    word >= pieces.word_count or spots[word] == layout.sector_of(word)
+  }
+
+  claim waiting_at(spots, pieces, profile) == profile.cost(layout)
+
+  prove every step in profile.transitions {
+    link_waiting(spots, pieces.link(step)) == step.waiting(layout)
+  } by {
+    a_link_waits_as_its_transition(pieces, layout, step)
+  }
+}
+
+// The part of a trial's rise that is on links to or from a table.
+spec fn Trial.rise_at_tables(self, pieces: Pieces, steps: [Transition]) -> Int {
+  steps.sum(step => {
+    link = pieces.link(step)
+    if pieces.is_table[link.from] or pieces.is_table[link.to] { @link_rise(link) } else { 0 }
+  })
+}
+
+// A word's links are of four kinds, by its end of them and by what's at the other.
+spec data Kind { end: End, is_with_table: Bool }
+
+spec fn Trial.step_share(self, pieces: Pieces, kind: Kind, step: Transition) -> Int {
+  link = pieces.link(step)
+  other = link.word_at(kind.end.opposite())
+  if link.word_at(kind.end) != @piece or other == @piece { return 0 }
+  @flow_share(pieces, kind, Flow { other, lead: link.gap, count: link.count })
+}
+
+spec fn Trial.flow_share(self, pieces: Pieces, kind: Kind, flow: Flow) -> Int {
+  if pieces.is_table[flow.other] != kind.is_with_table { return 0 }
+  flow.count * @stretch(kind.end, flow.other, flow.lead)
+}
+
+spec fn Trial.steps_share(self, pieces: Pieces, kind: Kind, steps: [Transition]) -> Int {
+  steps.sum(step => @step_share(pieces, kind, step))
+}
+
+spec fn Trial.flows_share(self, pieces: Pieces, kind: Kind, flows: [Flow]) -> Int {
+  flows.sum(flow => @flow_share(pieces, kind, flow))
+}
+
+spec fn Trial.positions_share(
+  self,
+  pieces: Pieces,
+  kind: Kind,
+  steps: [Transition],
+  positions: [u32],
+) -> Int {
+  positions.sum(at => if steps.get(at) is some(step) { @step_share(pieces, kind, step) } else { 0 })
+}
+
+// The positions, from `from` on, of the transitions that have a word at one end.
+spec fn positions_of(steps: [Transition], end: End, word: Word, from: Int) -> [Int] {
+  decreases steps.size - from
+  claim every at in result { 0 <= at < steps.size and steps[at].word_at(end) == word }
+
+  if not 0 <= from < steps.size { return [] }
+  rest = positions_of(steps, end, word, from + 1)
+  if steps[from].word_at(end) == word { [from] + rest } else { rest }
+}
+
+proof fn positions_are_counted(steps: [Transition], end: End, word: Word, from: Int) {
+  require 0 <= from <= steps.size
+  decreases steps.size - from
+  claim positions_of(steps, end, word, from).size
+    == steps[from..].count(step => step.word_at(end) == word)
+  claim positions_of(steps, end, word, from).size <= steps.count(step => step.word_at(end) == word)
+
+  if from < steps.size { positions_are_counted(steps, end, word, from + 1) }
+}
+
+proof fn positions_miss_nothing(
+  trial: Trial,
+  pieces: Pieces,
+  kind: Kind,
+  steps: [Transition],
+  from: Int,
+  positions: [u32],
+) {
+  require 0 <= from <= steps.size, not pieces.is_table[trial.piece]
+  require are_the_same(positions, positions_of(steps, kind.end, trial.piece, from))
+  decreases steps.size - from
+  claim trial.positions_share(pieces, kind, steps, positions)
+    == trial.steps_share(pieces, kind, steps[from..])
+
+  if from < steps.size {
+    skipped = Int(steps[from].word_at(kind.end) == trial.piece)
+    positions_miss_nothing(trial, pieces, kind, steps, from + 1, positions[skipped..])
+    prove steps[from..] == [steps[from]] + steps[from + 1..]
+  }
+}
+
+spec fn are_the_same(stored: [u32], positions: [Int]) -> Bool {
+  stored.size == positions.size and every n in 0..stored.size { stored[n] == positions[n] }
+}
+
+proof fn the_kinds_share_the_rise(trial: Trial, pieces: Pieces, profile: Profile) {
+  spec steps = profile.transitions
+  claim if pieces.is_table[trial.piece] {
+    trial.rise(pieces, profile) == trial.rise_at_tables(pieces, steps)
+  } else {
+    trial.rise(pieces, profile)
+        == trial.steps_share(pieces, Kind { end: :arrival, is_with_table: false }, steps)
+          + trial.steps_share(pieces, Kind { end: :departure, is_with_table: false }, steps)
+          + trial.rise_at_tables(pieces, steps)
+      and trial.rise_at_tables(pieces, steps)
+        == trial.steps_share(pieces, Kind { end: :arrival, is_with_table: true }, steps)
+          + trial.steps_share(pieces, Kind { end: :departure, is_with_table: true }, steps)
+  }
+}
+
+proof fn drift_is_taken_back(trial: Trial, passages: [Passage]) {
+  claim trial.net_passages_rise(passages)
+    == trial.passages_rise(passages)
+      + passages.sum(passage => passage.drift(trial.piece)) * trial.shift
+}
+
+spec fn Trial.both_shares(
+  self,
+  pieces: Pieces,
+  is_with_table: Bool,
+  inward: [Flow],
+  outward: [Flow],
+) -> Int {
+  @flows_share(pieces, Kind { end: :arrival, is_with_table }, inward)
+    + @flows_share(pieces, Kind { end: :departure, is_with_table }, outward)
+}
+
+spec fn are_loose(pieces: Pieces, passages: [Passage]) -> Bool {
+  every passage in passages {
+    pieces.is_loose(passage.before) and pieces.is_loose(passage.after)
+  }
+}
+
+// Any move of the piece is quoted what it really costs, and a shove only spreads to loose words.
+spec fn Links.describe(self, piece: Word, pieces: Pieces, profile: Profile) -> Bool {
+  (every trial: Trial {
+    trial.piece != piece or @quote(trial) == trial.rise(pieces, profile)
+  })
+    and if pieces.is_loose(piece) {
+      are_loose(pieces, @usual_of(piece)) and are_loose(pieces, @unusual_of(piece).passages)
+    }
+}
+
+pub spec fn Links.are_of(self, pieces: Pieces, profile: Profile) -> Bool {
+  (every word in @movable { pieces.is_loose(word) })
+    and every word: Word { @describe(word, pieces, profile) }
+}
+
+spec fn Links.only_differ_at(self, before: Links, piece: Word) -> Bool {
+  @tolls == before.tolls and every word: Word {
+    if word != piece {
+      @junction_numbers[word] == before.junction_numbers[word]
+        and @sole[word] == before.sole[word]
+        and @usual_of(word) == before.usual_of(word)
+        and @unusual_of(word) == before.unusual_of(word)
+    }
+  }
+}

@@ -8,6 +8,17 @@ import ./program { Program, Word }
 // The machine is ready for `to` when `gap` word times have passed since `from` reached its head.
 pub data Transition { from: Word, to: Word, gap: u8, count: u32 }
 
+// Which of a transition's ends a word is at.
+pub type End = arrival | departure
+
+pub inline fn End.opposite(self) -> End {
+  if self is :arrival { :departure } else { :arrival }
+}
+
+pub inline fn Transition.word_at(self, end: End) -> Word {
+  if end is :arrival { @to } else { @from }
+}
+
 // The transitions are in the order that the run first took them.
 pub data Profile { transitions: List<Transition> }
 
@@ -78,6 +89,11 @@ pub spec fn Transition.waiting(self, layout: Layout) -> Int {
 
 pub spec fn Profile.cost(self, layout: Layout) -> Int {
   @transitions.sum(step => step.waiting(layout))
+}
+
+// Says whether the run kept to a program's own words.
+pub fn Profile.stays_below(self, word_count: Size) -> Bool {
+  @transitions.all(step => step.from < word_count and step.to < word_count)
 }
 
 // The full calculation of a layout's cost: all the word times that a run would spend waiting.
