@@ -31,10 +31,22 @@ pub fn anneal<E>(
   seed: Int,
   watch: fn(Stage) fails E,
 ) -> Annealed {
+  claim if succeeds {
+    result.cost == profile.cost(result.layout)
+      and result.cost <= profile.cost(program.naive_layout())
+      and program.tables_are_whole(result.layout)
+  }
+
+  spec naive = program.naive_layout()
   var annealer = Annealer.new(program, profile, seed)
   var best = Annealed { layout: annealer.placement.layout, cost: annealer.placement.cost }
   scale = typical_count(profile)
   for n in 0..stage_count {
+    invariant annealer.placement.links.pieces.are_of(program)
+      and annealer.placement.links.profile == profile
+    invariant best.cost == profile.cost(best.layout) and best.cost <= profile.cost(naive)
+    invariant program.tables_are_whole(best.layout)
+
     temperature = scale * hottest * (coldest / hottest).pow(F64(n) / F64(stage_count - 1))
     tried = moves / stage_count + Int(n < moves % stage_count)
     kept = annealer.try_moves(program, temperature, tried)
@@ -69,12 +81,17 @@ fn Annealer.new(program: Program, profile: Profile, seed: Int) -> Annealer {
 
 // Returns how many were kept.
 fn Annealer.try_moves(edit self, program: Program, temperature: F64, moves: Size) -> Size {
+  proved require @placement.links.pieces.are_of(program)
+  claim @placement.links == old @placement.links
+
   // A program of one instruction never waits.
   if @placement.links.movable.is_empty() { return 0 }
   if program.tables.is_empty() { return @move_words(temperature, moves) }
 
   var kept = 0
   for done in 0..moves by moves_per_table_move {
+    invariant @placement.links == old @placement.links
+
     table = program.tables[@draws.below(program.tables.size)]
     base = u16(@draws.below(drum.capacity - table.size + 1))
     kept += Int(@placement.try_table(table, base, rise => accepts(edit @draws, rise, temperature)))
@@ -85,6 +102,8 @@ fn Annealer.try_moves(edit self, program: Program, temperature: F64, moves: Size
 }
 
 simd fn Annealer.move_words(edit self, temperature: F64, moves: Size) -> Size {
+  claim @placement.links == old @placement.links
+
   var kept = 0
   for _ in 0..moves { kept += Int(@move_a_word(temperature)) }
   kept

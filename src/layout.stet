@@ -2,6 +2,7 @@
 //
 // A program's words are padded with blank ones to fill the drum, so a layout is a permutation, and
 // the only way to change one is to swap the words at two addresses.
+import lemmas
 import ./drum { Address, Sector, Track, capacity }
 import ./program { Word }
 
@@ -66,21 +67,23 @@ pub inline fn Layout.vacancy(self, sector: Sector) -> Address? {
 
 pub inline fn Layout.vacancy_count(self, sector: Sector) -> Size { @vacancies[sector].count_ones() }
 
-pub inline fn Layout.swap(edit self, a: Address, b: Address) {
-  // The two words trade places, and no other word moves.
-  claim @occupants[a] == (old @occupants)[b] and @occupants[b] == (old @occupants)[a]
-  claim every other in 0..capacity {
-    if other != a and other != b { @occupants[other] == (old @occupants)[other] }
-  }
+// The two words have traded places, and no other word has moved.
+pub spec fn Layout.is_after_swap(self, before: Layout, a: Address, b: Address) -> Bool {
+  (from_a, from_b) = (before.occupants[a], before.occupants[b])
+  gain = Int(@is_blank(from_b)) - Int(@is_blank(from_a))
+  @word_count == before.word_count
+    and @occupants == before.occupants.with_item_at(a, from_b).with_item_at(b, from_a)
+    and @addresses == before.addresses.with_item_at(from_a, b).with_item_at(from_b, a)
+    and every sector in 0..drum.sectors {
+      @vacancy_count(sector)
+        == before.vacancy_count(sector)
+          + (if sector == drum.sector_of(a) { gain } else { 0 })
+          - (if sector == drum.sector_of(b) { gain } else { 0 })
+    }
+}
 
-  claim @word_count == old @word_count
-  claim every sector in 0..drum.sectors {
-    gain = Int(@is_blank(@occupants[a])) - Int(@is_blank(@occupants[b]))
-    @vacancy_count(sector)
-      == (old self).vacancy_count(sector)
-        + (if sector == drum.sector_of(a) { gain } else { 0 })
-        - (if sector == drum.sector_of(b) { gain } else { 0 })
-  }
+pub inline fn Layout.swap(edit self, a: Address, b: Address) {
+  claim @is_after_swap(old self, a, b)
 
   from_a = @occupants[a]
   from_b = @occupants[b]
@@ -93,6 +96,33 @@ pub inline fn Layout.swap(edit self, a: Address, b: Address) {
   @occupants[b] = from_a
   @addresses[from_a] = b
   @addresses[from_b] = a
+}
+
+// Returns the layout that `swap` would leave, for proofs.
+pub fn Layout.swapped(self, a: Address, b: Address) -> Layout {
+  claim never panics
+  claim result.is_after_swap(self, a, b)
+
+  var layout = copy self
+  layout.swap(a, b)
+  layout
+}
+
+pub proof fn occupants_decide_a_layout(a: Layout, b: Layout) {
+  require a.word_count == b.word_count and every at: Address { a.occupants[at] == b.occupants[at] }
+  claim a == b
+
+  prove every word: Word { a.addresses[word] == b.addresses[word] }
+  prove every sector in 0..drum.sectors { a.vacancies[sector] == b.vacancies[sector] } by {
+    prove every track in 0..drum.tracks {
+      has_bit(a.vacancies[sector], track) == has_bit(b.vacancies[sector], track)
+    } by {
+      prove is_marked(a.vacancies, 64 * track + sector)
+        == is_marked(b.vacancies, 64 * track + sector)
+    }
+
+    lemmas.same_bits_are_equal(a.vacancies[sector], b.vacancies[sector])
+  }
 }
 
 inline fn flip(edit vacancies: [u64; drum.sectors], at: Address) {

@@ -229,10 +229,16 @@ fn ByWord.of(self, word: Word) -> [u32] { @positions[@starts[word]..@starts[word
 
 pub fn Links.new(pieces: Pieces, profile: Profile) -> Links {
   require profile.stays_below(pieces.word_count)
-  claim result.are_of(pieces, profile)
+  claim result.are_right() and result.pieces == pieces and result.profile == profile
 
   spec steps = profile.transitions
-  var links = Links { sole: [empty_passage(0); capacity], junction_numbers: [0; capacity] }
+  var links = Links {
+    sole: [empty_passage(0); capacity],
+    junction_numbers: [0; capacity],
+    pieces: proof_only(pieces),
+    profile: proof_only(profile),
+  }
+
   for at, step in profile.transitions {
     invariant every trial: Trial {
       trial.all_tolls_rise(links.tolls) == trial.rise_at_tables(pieces, steps[..at])

@@ -71,6 +71,8 @@ pub type Links {
   tolls: List<Toll> = [],
   links: List<Link> = [],
   pub readonly movable: List<Word> = [],
+  pub readonly pieces: ProofOnly<Pieces>,
+  pub readonly profile: ProofOnly<Profile>,
 }
   claim every word: Word { @junction_numbers[word] <= @junctions.size }
   claim every junction in @junctions {
@@ -113,10 +115,11 @@ pub inline fn Links.price(
   shift: Sector,
   visit: fn(Passage),
 ) -> Int {
-  proved require from == spots[piece]
-  claim result == @quote(Trial { spots, piece, shift })
+  proved require @are_right() and from == spots[piece]
+  claim result == @waiting(moved(spots, piece, from + shift)) - @waiting(spots)
 
   spec trial = Trial { spots, piece, shift }
+  proof a_quote_is_the_change(self, trial)
   number = @junction_numbers[piece]
   if number == 0 {
     rise = @sole[piece].price(spots, from, shift)

@@ -6,10 +6,14 @@ part shove
 
 import ./drum { Address, Sector, Track, capacity }
 import ./layout { Layout }
-import ./links { Links, Passage, SmallSector, Spots }
+import ./links { Links, Passage, SmallSector, Spots, agree, moved, spots_give_the_cost }
 import ./pieces { Pieces }
 import ./profile { Profile }
 import ./program { Program, Table, Word }
+import ./undo { Swaps, swap_for_now, undo_last, undone }
+
+type Room = [u8; drum.sectors]
+type WordFlags = [Bool; capacity]
 
 // `cost` is the word times that a run would spend waiting. `room` counts each sector's vacancies.
 // `swaps` has those that the move that's being tried has made in the layout. A blank word has no
@@ -19,32 +23,48 @@ pub type Placement {
   pub readonly links: Links,
   pub readonly cost: Int,
   spots: Spots,
-  room: [u8; drum.sectors],
-  swaps: List<(Address, Address)> = [],
-  is_table_word: [Bool; capacity],
+  room: Room,
+  swaps: Swaps = [],
+  is_table_word: WordFlags,
   shove: Shove,
+}
+  // After every move, kept or not, the running cost equals a full recalculation.
+  claim @cost == @links.profile.cost(@layout)
+  // Every table is in one piece and in order.
+  claim @links.pieces.are_whole(@layout)
+  // The copies agree with the layout.
+  claim agree(@spots, @layout) and counts_room(@room, @layout)
+  // A move leaves nothing behind for the next.
+  claim @swaps.is_empty() and @shove.is_idle()
+  claim @links.are_right() and @layout.word_count == @links.pieces.word_count
+  claim every word: Word { @is_table_word[word] == @links.pieces.is_table[word] }
+
+spec fn counts_room(room: Room, layout: Layout) -> Bool {
+  every sector in 0..drum.sectors { room[sector] == layout.vacancy_count(sector) }
 }
 
 // Starts from the naive layout.
 pub fn Placement.new(program: Program, profile: Profile) -> Placement {
+  claim result.links.pieces.are_of(program) and result.links.profile == profile
+  claim result.layout == program.naive_layout()
+
   layout = program.naive_layout()
-  var placement = Placement {
+  pieces = Pieces.of(program)
+  var spots: Spots = [0; capacity], is_table_word = [false; capacity]
+  for word in 0..capacity {
+    spots[word] = u8(layout.sector_of(u16(word)))
+    is_table_word[word] = pieces.is_table[word]
+  }
+
+  Placement {
     layout,
-    links: Links.new(Pieces.of(program), profile),
+    links: Links.new(pieces, profile),
     cost: profile.waiting(layout),
-    spots: [0; capacity],
-    room: [0; drum.sectors],
-    is_table_word: [false; capacity],
+    spots,
+    room: room_in(layout),
+    is_table_word,
     shove: Shove {},
   }
-
-  for table in program.tables {
-    placement.is_table_word[table.first..table.first + table.size].fill(true)
-  }
-
-  for word in 0..capacity { placement.reset_spot(u16(word)) }
-  placement.count_room()
-  placement
 }
 
 pub inline fn Placement.sector_of(self, word: Word) -> Sector { @spots[word] }
@@ -63,8 +83,12 @@ pub inline fn Placement.try_vacancy(
   to: Sector,
   accepts: fn(Int) -> Bool,
 ) -> Bool {
+  proved require @links.pieces.is_loose(word)
+  claim if result { @layout.sector_of(word) == to } else { @layout == old @layout }
+
+  proof spots_give_the_cost(@links, @spots, @layout)
   from = @sector_of(word)
-  rise = @price(word, from, to)
+  rise = @links.price(@spots, word, from, drum.wrap(to - from), _ => {})
   if not accepts(rise) { return false }
 
   @cost += rise
@@ -72,6 +96,7 @@ pub inline fn Placement.try_vacancy(
   @spots[word] = u8(to)
   @room[to] -= 1
   @room[from] += 1
+  proof spots_give_the_cost(@links, @spots, @layout)
   true
 }
 
@@ -83,64 +108,115 @@ pub fn Placement.try_table(
   base: Address,
   accepts: fn(Int) -> Bool,
 ) -> Bool {
+  proved require @links.pieces.has_table(table)
+  claim if result { @layout.addresses[table.first] == base } else { @layout == old @layout }
+
   origin = @layout.addresses[table.first]
   if base == origin or not @would_fit(table, base) { return false }
 
+  proof spots_give_the_cost(@links, @spots, @layout)
+  spec before = @layout
   var rise = 0
   for step in 0..table.size {
+    invariant agree(@spots, @layout) and @layout.word_count == before.word_count
+    invariant @links.waiting(@spots) == @cost + rise
+    invariant undone(@layout, @swaps) == before
+    invariant every word: Word {
+      if @is_table_word[word] {
+        has_gone = table.has(word)
+          and if base < origin {
+            word - table.first < step
+          } else {
+            word - table.first >= table.size - step
+          }
+
+        @layout.addresses[word] == before.addresses[word] + if has_gone { base - origin } else { 0 }
+      }
+    }
+
     // Where the two spans overlap, an entry has to leave before another takes its place.
     entry = u16(if base < origin { step } else { table.size - 1 - step })
     target = base + entry
-    if not @layout.is_blank(@layout.occupants[target]) {
-      if @layout.vacancy(drum.sector_of(target)) is some(vacancy) { @swap(target, vacancy) }
-    }
+    prove table.has(table.first + entry)
+      and @layout.addresses[table.first + entry] == origin + entry
+    prove not @is_table_word[@layout.occupants[target]]
+    step_aside(edit @layout, edit @swaps, target)
+    prove not @is_table_word[@layout.occupants[target]]
 
     // A table's links are all on its first word, so the others cost nothing.
-    rise += @relocate(@layout.occupants[target], drum.sector_of(origin + entry))
-    rise += @relocate(table.first + entry, drum.sector_of(target))
-    @swap(origin + entry, target)
+    rise += relocate(@links, edit @spots, @layout.occupants[target], drum.sector_of(origin + entry))
+    rise += relocate(@links, edit @spots, table.first + entry, drum.sector_of(target))
+    swap_for_now(edit @layout, edit @swaps, origin + entry, target)
   }
 
   if accepts(rise) {
     @cost += rise
     @swaps.clear()
-    @count_room()
+    @room = room_in(@layout)
+    prove table.has(table.first)
+    proof spots_give_the_cost(@links, @spots, @layout)
     return true
   }
 
-  while @swaps.pop() is some((a, b)) {
-    @layout.swap(a, b)
-    @reset_spot(@layout.occupants[a])
-    @reset_spot(@layout.occupants[b])
+  while undo_last(edit @layout, edit @swaps) is some((a, b)) {
+    invariant agree(@spots, @layout) and undone(@layout, @swaps) == before
+
+    reset_spot(edit @spots, @layout, @layout.occupants[a])
+    reset_spot(edit @spots, @layout, @layout.occupants[b])
   }
 
   false
 }
 
 fn Placement.would_fit(self, table: Table, base: Address) -> Bool {
+  claim result
+    == (base + table.size <= capacity and every at in Int(base)..base + table.size {
+      not @is_table_word[@layout.occupants[at]] or table.has(@layout.occupants[at])
+    })
+
   base + table.size <= capacity and @layout.occupants[base..base + table.size].all(word => {
-    not @is_table_word[word] or table.first <= word < table.first + table.size
+    not @is_table_word[word] or table.has(word)
   })
 }
 
+// Has the word at an address go to another track, if its sector has room.
+inline fn step_aside(edit layout: Layout, edit swaps: Swaps, at: Address) {
+  claim undone(layout, swaps) == undone(old layout, old swaps)
+  claim layout.word_count == old layout.word_count
+  claim layout.is_blank(layout.occupants[at]) or layout.occupants[at] == (old layout).occupants[at]
+  claim every word: Word {
+    layout.sector_of(word) == (old layout).sector_of(word)
+      and (layout.is_blank(word)
+        or (old layout).addresses[word] == at
+        or layout.addresses[word] == (old layout).addresses[word])
+  }
+
+  if layout.is_blank(layout.occupants[at]) { return }
+  if layout.vacancy(drum.sector_of(at)) is some(vacancy) {
+    swap_for_now(edit layout, edit swaps, at, vacancy)
+  }
+}
+
 // Changes a word's spot, and returns what that adds to the cost.
-inline fn Placement.relocate(edit self, word: Word, to: Sector) -> Int {
-  rise = @price(word, @sector_of(word), to)
-  @spots[word] = u8(to)
+inline fn relocate(links: Links, edit spots: Spots, word: Word, to: Sector) -> Int {
+  proved require links.are_right()
+  claim spots[..] == (old spots)[..].with_item_at(word, u8(to))
+  claim result == links.waiting(spots) - links.waiting(old spots)
+
+  from = Int(spots[word])
+  rise = links.price(spots, word, from, drum.wrap(to - from), _ => {})
+  spots[word] = u8(to)
   rise
 }
 
-inline fn Placement.price(self, piece: Word, from: Sector, to: Sector) -> Int {
-  @links.price(@spots, piece, from, drum.wrap(to - from), _ => {})
+inline fn reset_spot(edit spots: Spots, layout: Layout, word: Word) {
+  spots[word] = u8(layout.sector_of(word))
 }
 
-inline fn Placement.swap(edit self, a: Address, b: Address) {
-  @layout.swap(a, b)
-  @swaps.push((a, b))
-}
+fn room_in(layout: Layout) -> Room {
+  claim counts_room(result, layout)
 
-inline fn Placement.reset_spot(edit self, word: Word) { @spots[word] = u8(@layout.sector_of(word)) }
-
-fn Placement.count_room(edit self) {
-  for sector in 0..drum.sectors { @room[sector] = u8(@layout.vacancy_count(sector)) }
+  var room: Room = [0; drum.sectors]
+  for sector in 0..drum.sectors { room[sector] = u8(layout.vacancy_count(sector)) }
+  room
 }

@@ -2,7 +2,7 @@
 part of links
 
 // A move to be priced: with the words in these sectors, the piece goes `shift` sectors later.
-pub spec data Trial { spots: Spots, piece: Word, shift: Sector }
+spec data Trial { spots: Spots, piece: Word, shift: Sector }
 
 // Returns how much longer a wait gets when `delay` is added to it, since it may wrap round.
 spec fn lengthening(wait: Int, delay: Int) -> Int {
@@ -48,7 +48,7 @@ spec fn Links.unusual_of(self, piece: Word) -> Unusual {
 }
 
 // What a piece's passages and tolls say that a move costs.
-pub spec fn Links.quote(self, trial: Trial) -> Int {
+spec fn Links.quote(self, trial: Trial) -> Int {
   unusual = @unusual_of(trial.piece)
   trial.passages_rise(@usual_of(trial.piece))
     + trial.passages_rise(unusual.passages)
@@ -116,60 +116,53 @@ proof fn a_toll_gains_its_link(trial: Trial, before: Toll, after: Toll, link: Tr
 }
 
 // What a trial really adds to the waiting.
-pub spec fn Trial.rise(self, pieces: Pieces, profile: Profile) -> Int {
+spec fn Trial.rise(self, pieces: Pieces, profile: Profile) -> Int {
   profile.transitions.sum(step => @link_rise(pieces.link(step)))
 }
 
 // A full recalculation, from the sectors of the pieces' first words.
-pub spec fn waiting_at(spots: [SmallSector], pieces: Pieces, profile: Profile) -> Int {
+pub spec fn Links.waiting(self, spots: [SmallSector]) -> Int {
   opaque
-  profile.transitions.sum(step => link_waiting(spots, pieces.link(step)))
+  @profile.transitions.sum(step => link_waiting(spots, @pieces.link(step)))
 }
 
 spec fn link_waiting(spots: [SmallSector], link: Transition) -> Int {
   link.waiting_between(spots.get(link.from) else 0, spots.get(link.to) else 0)
 }
 
-// A piece's price is what a full recalculation gives, wherever the other pieces are.
-pub proof fn a_quote_is_the_change(
-  links: Links,
-  pieces: Pieces,
-  profile: Profile,
-  trial: Trial,
-  moved: [SmallSector],
-) {
-  require links.are_of(pieces, profile)
-  require moved == trial.spots[..].with_item_at(
-    trial.piece,
-    u8(drum.wrap(trial.spots[trial.piece] + trial.shift)),
-  )
-  claim links.quote(trial)
-    == waiting_at(moved, pieces, profile) - waiting_at(trial.spots, pieces, profile)
+pub spec fn moved(spots: Spots, piece: Word, to: Int) -> [SmallSector] {
+  spots[..].with_item_at(piece, u8(to.floor_mod(drum.sectors)))
+}
 
-  prove links.describe(trial.piece, pieces, profile)
+proof fn a_quote_is_the_change(links: Links, trial: Trial) {
+  spec after = moved(trial.spots, trial.piece, trial.spots[trial.piece] + trial.shift)
+
+  require links.are_right()
+
+  claim links.quote(trial) == links.waiting(after) - links.waiting(trial.spots)
+
+  prove links.describe(trial.piece, links.pieces, links.profile)
   prove every link: Transition {
-    trial.link_rise(link) == link_waiting(moved, link) - link_waiting(trial.spots, link)
+    trial.link_rise(link) == link_waiting(after, link) - link_waiting(trial.spots, link)
   }
 }
 
 // Blank words' spots don't matter.
-pub proof fn spots_give_the_cost(
-  spots: [SmallSector],
-  pieces: Pieces,
-  profile: Profile,
-  layout: Layout,
-) {
-  require pieces.are_whole(layout), profile.stays_below(pieces.word_count), spots.size == capacity
-  require every word: Word {
-    word >= pieces.word_count or spots[word] == layout.sector_of(word)
+pub spec fn agree(spots: Spots, layout: Layout) -> Bool {
+  every word: Word {
+    layout.is_blank(word) or spots[word] == layout.sector_of(word)
   }
+}
 
-  claim waiting_at(spots, pieces, profile) == profile.cost(layout)
+pub proof fn spots_give_the_cost(links: Links, spots: Spots, layout: Layout) {
+  require links.are_right(), links.pieces.are_whole(layout), agree(spots, layout)
+  require layout.word_count == links.pieces.word_count
+  claim links.waiting(spots) == links.profile.cost(layout)
 
-  prove every step in profile.transitions {
-    link_waiting(spots, pieces.link(step)) == step.waiting(layout)
+  prove every step in links.profile.transitions {
+    link_waiting(spots, links.pieces.link(step)) == step.waiting(layout)
   } by {
-    a_link_waits_as_its_transition(pieces, layout, step)
+    a_link_waits_as_its_transition(links.pieces, layout, step)
   }
 }
 
@@ -307,9 +300,11 @@ spec fn Links.describe(self, piece: Word, pieces: Pieces, profile: Profile) -> B
     }
 }
 
-pub spec fn Links.are_of(self, pieces: Pieces, profile: Profile) -> Bool {
-  (every word in @movable { pieces.is_loose(word) })
-    and every word: Word { @describe(word, pieces, profile) }
+pub spec fn Links.are_right(self) -> Bool {
+  opaque
+  @profile.stays_below(@pieces.word_count)
+    and (every word in @movable { @pieces.is_loose(word) })
+    and every word: Word { @describe(word, @pieces, @profile) }
 }
 
 spec fn Links.only_differ_at(self, before: Links, piece: Word) -> Bool {

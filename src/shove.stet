@@ -22,6 +22,96 @@ type Shove {
   traders: [Word; drum.sectors] = [0; drum.sectors],
 }
 
+spec fn Shove.is_idle(self) -> Bool {
+  every word: Word { @distances[word] == 0 }
+}
+
+// The queue has each word that has somewhere to go, once, and they're all loose. A shove of no
+// distance has just its first word.
+spec fn Shove.has_queued(self, queued: Int, pieces: Pieces) -> Bool {
+  1 <= queued <= capacity + 1
+    and (every n in 0..queued { pieces.is_loose(@queue[n]) })
+    and (every n in 0..queued { queued == 1 or @distances[@queue[n]] > 0 })
+    and (every later in 0..queued {
+      every earlier in 0..later { @queue[earlier] != @queue[later] }
+    })
+    and every word: Word {
+      @distances[word] == 0 or any n in 0..queued { @queue[n] == word }
+    }
+}
+
+// Words have only joined the queue, or been given further to go.
+spec fn Shove.has_grown(self, queued: Int, before: Shove, queued_before: Int) -> Bool {
+  0 <= queued_before <= queued <= capacity + 1
+    and (@targets, @displaced, @traders) == (before.targets, before.displaced, before.traders)
+    and (every n in 0..queued_before { @queue[n] == before.queue[n] })
+    and (every n in queued_before..queued { before.distances[@queue[n]] == 0 })
+    and every word: Word { @distances[word] >= before.distances[word] }
+}
+
+// The layout after a word is sent to a sector. This is what one step of a shove means.
+spec fn after_sending(
+  layout: Layout,
+  is_table_word: WordFlags,
+  word: Word,
+  to: Sector,
+  track: Track,
+) -> Layout {
+  target = layout.vacancy(to) else drum.address(track, to)
+  if is_table_word[layout.occupants[target]] {
+    layout
+  } else {
+    layout.swapped(layout.addresses[word], target)
+  }
+}
+
+spec fn after_sending_all(
+  layout: Layout,
+  is_table_word: WordFlags,
+  words: [Word],
+  targets: [SmallSector],
+  track: Track,
+) -> Layout {
+  decreases words.size
+
+  if words.is_empty() or targets.is_empty() { return layout }
+  (last, to) = (words[words.size - 1], targets[targets.size - 1])
+  before = after_sending_all(
+    layout,
+    is_table_word,
+    words[..words.size - 1],
+    targets[..targets.size - 1],
+    track,
+  )
+  after_sending(before, is_table_word, last, to, track)
+}
+
+// Who is on `track` in each sector of the `planned` layout can be told without catching up. It's
+// the last word to trade its way in, or else the one in the real layout, unless that may have left.
+spec fn Shove.knows_the_track(
+  self,
+  planned: Layout,
+  layout: Layout,
+  track: Track,
+  traded: u64,
+  sent: Int,
+  queued: Int,
+) -> Bool {
+  0 <= sent <= queued <= capacity + 1 and every sector in 0..drum.sectors {
+    at = drum.address(track, sector)
+    if has_bit(traded, sector) {
+      trader = @traders[sector]
+      planned.occupants[at] == trader
+        and not planned.is_blank(trader)
+        and @distances[trader] > 0
+        and every n in sent..queued { @queue[n] != trader }
+    } else {
+      there = layout.occupants[at]
+      layout.is_blank(there) or @distances[there] > 0 or planned.occupants[at] == there
+    }
+  }
+}
+
 // Tries a shove of at most `reach` words. One that arrives at a full sector trades with the word on
 // `track`, or stays where it is if that word is in a table.
 pub inline fn Placement.try_shove(
@@ -33,31 +123,60 @@ pub inline fn Placement.try_shove(
   track: Track,
   accepts: fn(Int) -> Bool,
 ) -> Bool {
+  proved require @links.pieces.is_loose(first)
+  claim result or @layout == old @layout
+
+  proof spots_give_the_cost(@links, @spots, @layout)
+  spec before = @layout
+  spec spots_before = @spots
+
+  // The layout as it will be when it has caught up.
+  spec var planned = @layout
   room_before = @room
   @shove.queue[0] = first
   @shove.distances[first] = u8(distance)
   var queued = 1, sent = 0, caught_up = 0, trades = 0, blocked = 0, traded = u64(0), rise = 0
   while sent < queued and sent < reach {
+    invariant 0 <= caught_up <= sent <= queued and 0 <= trades <= sent <= reach
+    invariant @shove.has_queued(queued, @links.pieces) and @shove.queue[0] == first
+    invariant planned.word_count == before.word_count and @layout.word_count == before.word_count
+    invariant planned == after_sending_all(
+      @layout,
+      @is_table_word,
+      @shove.queue[caught_up..sent],
+      @shove.targets[caught_up..sent],
+      track,
+    )
+    invariant undone(@layout, @swaps) == before
+    invariant agree(@spots, planned)
+    invariant counts_room(@room, planned)
+    invariant @links.pieces.are_whole(planned)
+    invariant @links.waiting(@spots) == @cost + rise
+    invariant sent > 0 or (traded == 0 and planned == @layout)
+    invariant (queued == 1 and sent == 1)
+      or @shove.knows_the_track(planned, @layout, track, traded, sent, queued)
+    invariant every word: Word {
+      @spots[word] == spots_before[word]
+        or word == first
+        or @shove.distances[word] > 0
+        or any n in 0..trades { @shove.displaced[n] == word }
+    }
+
     word = @shove.queue[sent]
-    by = Int(@shove.distances[word])
-    from = @sector_of(word)
-    shift = if direction is :later { by } else { drum.wrap(-by) }
-    price = @links.price(@spots, word, from, shift, passage => {
-      (next, left) = match direction {
-        :later => (passage.after, by - passage.wait_after(@spots, from))
-        :earlier => (passage.before, by - passage.wait_before(@spots, from))
-      }
-
-      // Whether it joins the queue can't be predicted, so it's written there either way.
-      had = Int(@shove.distances[next])
-      @shove.distances[next] = u8(max(had, left))
-      @shove.queue[queued] = next
-      queued += Int((had == 0) & (left > 0))
-    })
-
+    from = Int(@spots[word])
+    (shift, price) = @shove.spread(@links, @spots, word, direction, edit queued)
+    prove @shove.knows_the_track(planned, @layout, track, traded, sent, queued)
     to = drum.wrap(from + shift)
     @shove.targets[sent] = u8(to)
-    if @has_room(to) {
+    prove planned == after_sending_all(
+      @layout,
+      @is_table_word,
+      @shove.queue[caught_up..sent],
+      @shove.targets[caught_up..sent],
+      track,
+    )
+    spec next = after_sending(planned, @is_table_word, word, to, track)
+    if @room[to] > 0 {
       @room[to] -= 1
       @room[from] += 1
       @spots[word] = u8(to)
@@ -68,16 +187,17 @@ pub inline fn Placement.try_shove(
       if (traded >> to) % 2 == 1 {
         other = @shove.traders[to]
       } else if @layout.is_blank(other) or @shove.distances[other] > 0 {
-        @catch_up(caught_up, sent, track)
+        @shove.catch_up(edit @layout, edit @swaps, @is_table_word, caught_up, sent, track)
         caught_up = sent
         other = @layout.occupants[drum.address(track, to)]
       }
 
+      prove other == planned.occupants[drum.address(track, to)] and not planned.is_blank(other)
       if @is_table_word[other] {
         blocked += 1
       } else {
         @spots[word] = u8(to)
-        rise += price + @relocate(other, from)
+        rise += price + relocate(@links, edit @spots, other, from)
         traded |= u64(1) << to
         @shove.traders[to] = word
         @shove.displaced[trades] = other
@@ -85,36 +205,152 @@ pub inline fn Placement.try_shove(
       }
     }
 
+    spec planned = next
     sent += 1
   }
 
   is_kept = blocked < sent and accepts(rise)
   if is_kept {
     @cost += rise
-    @catch_up(caught_up, sent, track)
+    @shove.catch_up(edit @layout, edit @swaps, @is_table_word, caught_up, sent, track)
     @swaps.clear()
+    proof spots_give_the_cost(@links, @spots, @layout)
   } else {
     @room = room_before
-    while @swaps.pop() is some((a, b)) { @layout.swap(a, b) }
+    while undo_last(edit @layout, edit @swaps) is not none {
+      invariant undone(@layout, @swaps) == before
+    }
   }
 
-  for n in 0..queued {
-    word = @shove.queue[n]
-    @reset_spot(word)
-    @shove.distances[word] = 0
-  }
-
-  for n in 0..trades { @reset_spot(@shove.displaced[n]) }
+  @shove.tidy(edit @spots, @layout, queued, trades)
   is_kept
 }
 
-// Makes some of the shove's moves in the layout.
-simd fn Placement.catch_up(edit self, from: Size, until: Size, track: Track) {
-  for n in from..until {
-    to = @shove.targets[n]
-    target = @layout.vacancy(to) else drum.address(track, to)
-    if not @is_table_word[@layout.occupants[target]] {
-      @swap(@layout.addresses[@shove.queue[n]], target)
+// Queues the neighbors that a word's move would miss. Returns how many sectors later the word goes,
+// and what that adds to the cost.
+inline fn Shove.spread(
+  edit self,
+  links: Links,
+  spots: Spots,
+  word: Word,
+  direction: Direction,
+  edit queued: Int,
+) -> (Sector, Int) {
+  proved require links.are_right()
+    and links.pieces.is_loose(word)
+    and @has_queued(queued, links.pieces)
+  proved require queued > 1 or @queue[0] == word
+  claim @has_queued(queued, links.pieces) and @has_grown(queued, old self, old queued)
+  claim result.1 == links.waiting(moved(spots, word, spots[word] + result.0)) - links.waiting(spots)
+
+  by = Int(@distances[word])
+  from = Int(spots[word])
+  shift = if direction is :later { by } else { drum.wrap(-by) }
+  price = links.price(spots, word, from, shift, passage => {
+    invariant @has_queued(queued, links.pieces) and @has_grown(queued, old self, old queued)
+
+    (next, left) = match direction {
+      :later => (passage.after, by - passage.wait_after(spots, from))
+      :earlier => (passage.before, by - passage.wait_before(spots, from))
     }
+
+    @enqueue(next, left, edit queued, links.pieces)
+  })
+
+  (shift, price)
+}
+
+inline fn Shove.enqueue(
+  edit self,
+  word: Word,
+  left: Int,
+  edit queued: Int,
+  pieces: ProofOnly<Pieces>,
+) {
+  require left < drum.sectors
+  proved require @has_queued(queued, pieces) and pieces.is_loose(word)
+  proved require left <= 0 or @distances[@queue[0]] > 0
+  claim @has_queued(queued, pieces) and @has_grown(queued, old self, old queued)
+
+  // Whether it joins the queue can't be predicted, so it's written there either way.
+  had = Int(@distances[word])
+  @distances[word] = u8(max(had, left))
+  @queue[queued] = word
+  queued += Int((had == 0) & (left > 0))
+}
+
+// Makes some of the shove's moves in the layout.
+simd fn Shove.catch_up(
+  self,
+  edit layout: Layout,
+  edit swaps: Swaps,
+  is_table_word: WordFlags,
+  from: Size,
+  until: Size,
+  track: Track,
+) {
+  proved require from <= until <= longest_shove
+  claim layout == after_sending_all(
+    old layout,
+    is_table_word,
+    @queue[from..until],
+    @targets[from..until],
+    track,
+  )
+  claim undone(layout, swaps) == undone(old layout, old swaps)
+
+  for n in from..until {
+    invariant layout
+      == after_sending_all(old layout, is_table_word, @queue[from..n], @targets[from..n], track)
+    invariant undone(layout, swaps) == undone(old layout, old swaps)
+
+    to = @targets[n]
+    target = layout.vacancy(to) else drum.address(track, to)
+    if not is_table_word[layout.occupants[target]] {
+      swap_for_now(edit layout, edit swaps, layout.addresses[@queue[n]], target)
+    }
+  }
+}
+
+// Puts the spots of the words that the shove reached back in step with the layout.
+inline fn Shove.tidy(edit self, edit spots: Spots, layout: Layout, queued: Int, trades: Int) {
+  proved require 0 <= queued <= capacity + 1 and 0 <= trades <= longest_shove
+  proved require every word: Word {
+    @distances[word] == 0 or any n in 0..queued { @queue[n] == word }
+  }
+
+  proved require every word: Word {
+    layout.is_blank(word)
+      or spots[word] == layout.sector_of(word)
+      or (any n in 0..queued { @queue[n] == word })
+      or any n in 0..trades { @displaced[n] == word }
+  }
+
+  claim @is_idle() and agree(spots, layout)
+
+  for done in 0..queued {
+    invariant every word: Word {
+      @distances[word] == 0 or any n in done..queued { @queue[n] == word }
+    }
+
+    invariant every word: Word {
+      layout.is_blank(word)
+        or spots[word] == layout.sector_of(word)
+        or (any n in done..queued { @queue[n] == word })
+        or any n in 0..trades { @displaced[n] == word }
+    }
+
+    reset_spot(edit spots, layout, @queue[done])
+    @distances[@queue[done]] = 0
+  }
+
+  for done in 0..trades {
+    invariant every word: Word {
+      layout.is_blank(word)
+        or spots[word] == layout.sector_of(word)
+        or any n in done..trades { @displaced[n] == word }
+    }
+
+    reset_spot(edit spots, layout, @displaced[done])
   }
 }
