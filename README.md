@@ -27,7 +27,7 @@ Some waiting can't be placed away. A number that's stored and then needed again 
 ## The machine
 The Meridian's drum has 64 tracks of 64 words, with a head for each track. A word passes in 250 µs, which is one *word time*, so a revolution takes 16 ms. Words have 32 bits, and arithmetic wraps.
 
-An instruction has an operation (7 bits, numbered from 1 in the order below), an index bit, an operand (12 bits) and its successor's address (12 bits). The machine waits for the instruction, and takes a word time to read it, one to decode it, and one more to add the index register if it's indexed. If it needs a word from the drum, it waits for that, and takes a word time to read or write it. Then it does the operation.
+An instruction has an operation (7 bits, numbered from 1 in the order below), an index bit, an operand (12 bits) and its successor's address (12 bits). The machine waits for the instruction, and takes a word time to read it, one to decode it, and one more to add the index register if it's indexed. If it needs a word from the drum, it waits for that, and takes a word time to read or write it. Then it does the operation. The accumulator and the index register start at 0, and the link register at the first instruction.
 
 | Operation | Word times | What it does |
 |-|-:|-|

@@ -37,10 +37,11 @@ fn Printer.print(edit self, word: i32, now: Size) {
 }
 
 // Runs until the program halts, and tells `observe` of each access. The stopwatch starts as the
-// first instruction reaches its head.
+// first instruction reaches its head. The link register starts at the entry, since a fixed address
+// would hold a different word in each layout.
 pub fn run(image: Image, observe: fn(Access)) -> Run {
   var words = copy image.words, printer = Printer {}
-  var accumulator = i32(0), index = i32(0), link: Address = 0, at = image.entry
+  var accumulator = i32(0), index = i32(0), link = image.entry, at = image.entry
   start = drum.sector_of(at)
   var clock: Size = start
   loop {

@@ -1,3 +1,4 @@
+import ./builder { Builder }
 import ./samples
 
 test "a vacancy is found just when its sector has one" (swaps: List<(Address, Address)>) {
@@ -13,4 +14,25 @@ test "a vacancy is found just when its sector has one" (swaps: List<(Address, Ad
 test "a program prints the same wherever its words are" (seed: Int) {
   countdown = samples.countdown()
   expect samples.printed(countdown, samples.scattered(countdown, seed)) == ["c!", "b!", "a!"]
+}
+
+test "so does one that resumes before it has called" (seed: Int) {
+  var code = Builder.new()
+  code.routine_is("stray")
+  code.halt()
+
+  // The first time through prints a line and resumes. The second halts.
+  is_first = code.variable(1)
+  start = code.here()
+  code.load(is_first)
+  again = code.if_zero()
+  code.load(:constant(0))
+  code.store(is_first)
+  code.load(:constant(0x21_0a))
+  code.print()
+  code.resume()
+  code.land(again)
+  code.halt()
+  program = code.finish(start)
+  expect samples.printed(program, samples.scattered(program, seed)) == ["!"]
 }

@@ -39,7 +39,7 @@ fn time_taken(op: Str) -> Int {
 
 pub fn run(image: [i32], entry: Int) -> Trace {
   ops = op_names.words().list()
-  var words = image.map(word => Int(word)), at = entry, accumulator = 0, index = 0, link = 0
+  var words = image.map(word => Int(word)), at = entry, accumulator = 0, index = 0, link = entry
   var drum = SlowDrum { under_heads: entry % 64, trace: Trace {} }
   loop {
     drum.pass_over(at)
