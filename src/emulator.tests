@@ -1,4 +1,4 @@
-import ./instruction { Op }
+import ./samples { Run, run }
 import ./slow_machine
 
 fn image_of(words: [(Int, i32)]) -> Image {

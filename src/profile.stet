@@ -1,7 +1,7 @@
 // Counts how often each word is wanted after each other one. A program takes the same path wherever
 // its words are, so one run's profile gives the exact waiting under any layout.
 import ./drum
-import ./emulator
+import ./emulator { Access, Accesses, Machine }
 import ./layout { Layout }
 import ./program { Program, Word }
 
@@ -27,21 +27,20 @@ pub data LeftItsTable { instruction: Word }
 
 // Runs the program in the naive layout, where each word's address is its number.
 pub fn Profile.of(program: Program) -> Profile {
-  var tally = Tally.new(), previous: emulator.Access? = none
-  var stray: Word? = none
-  _ = emulator.run(program.image(program.naive_layout()), access => {
-    if previous is some(last) {
-      tally.count(last.address, access.address, last.work)
+  var machine = Machine.new(program.image(program.naive_layout())), tally = Tally.new()
+  while not machine.has_halted {
+    Accesses { fetch, operand } = machine.step()
+    tally.visit(fetch)
+    if operand is some(access) {
       if access.purpose is :table_entry
-          and not is_in_its_table(program, last.address, access.address) {
-        stray = last.address
+          and not is_in_its_table(program, fetch.address, access.address) {
+        fail LeftItsTable { instruction: fetch.address }
       }
+
+      tally.visit(access)
     }
+  }
 
-    previous = access
-  })
-
-  if stray is some(instruction) { fail LeftItsTable { instruction } }
   Profile { transitions: tally.transitions }
 }
 
@@ -50,10 +49,15 @@ const bucket_count = 4096
 // A hash table that's chained through the transitions. `chains` starts with a link to each bucket's
 // first transition, and then has one from each transition to the next. A link is the position in
 // `chains` of the one after it, or 0 at the end.
-type Tally { transitions: List<Transition>, chains: List<u32> }
+type Tally { transitions: List<Transition>, chains: List<u32>, previous: Access? = none }
 
 fn Tally.new() -> Tally {
   Tally { transitions: [], chains: List.filled(bucket_count, u32(0)) }
+}
+
+inline fn Tally.visit(edit self, access: Access) {
+  if @previous is some(last) { @count(last.address, access.address, last.work) }
+  @previous = access
 }
 
 // New ones go at the end of their chain, since the commonest tend to be met first.

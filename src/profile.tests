@@ -12,8 +12,8 @@ test "each transition is counted as often as it happens" {
 }
 
 fn plain_transitions(program: Program) -> List<Transition> {
-  var counts = Map<(Word, Word, u8), Int>(), previous: emulator.Access? = none
-  _ = emulator.run(program.image(program.naive_layout()), access => {
+  var counts = Map<(Word, Word, u8), Int>(), previous: Access? = none
+  _ = samples.run(program.image(program.naive_layout()), access => {
     if previous is some(last) { counts.increment((last.address, access.address, last.work)) }
     previous = access
   })

@@ -1,6 +1,6 @@
 // Runs a program in two layouts, and accounts for each word time.
 import ./drum
-import ./emulator { Access, Line }
+import ./emulator { Access, Accesses, Line, Machine }
 import ./layout { Layout }
 import ./program { Program }
 
@@ -24,23 +24,55 @@ pub data Account {
 }
 
 pub fn Account.of(program: Program, layout: Layout) -> Account {
+  claim if succeeds { result.adds_up(program) }
+
   var is_variable = List.filled(drum.capacity, false)
   for order in program.code {
     if order.instruction.op is :store { is_variable[order.instruction.operand] = true }
   }
 
-  var by_cause = List.filled(Cause.all.size, 0), by_wait = List.filled(drum.sectors, 0)
-  var by_routine = List.filled(program.routines.size, 0), routine = 0
-  run = emulator.run(program.image(layout), access => {
-    word = layout.occupants[access.address]
-    if access.purpose is :instruction { routine = program.code[word].routine }
-    by_routine[routine] += access.wait + access.work
-    by_cause[Int(cause_of_wait(access, is_variable[word]))] += access.wait
-    by_cause[Int(Cause.working)] += access.work
-    by_wait[access.wait] += 1
-  })
+  var account = Account {
+    lines: [],
+    elapsed: 0,
+    by_cause: List.filled(Cause.all.size, 0),
+    by_routine: List.filled(program.routines.size, 0),
+    by_wait: List.filled(drum.sectors, 0),
+  }
 
-  Account { lines: run.lines, elapsed: run.elapsed, by_cause, by_routine, by_wait }
+  var machine = Machine.new(program.image(layout))
+  while not machine.has_halted {
+    invariant account.adds_up(program) and account.elapsed == machine.clock - machine.start
+
+    Accesses { fetch, operand } = machine.step()
+    routine = program.code[layout.occupants[fetch.address]].routine
+    account.charge(fetch, cause_of_wait(fetch, false), routine)
+    if operand is some(access) {
+      cause = cause_of_wait(access, is_variable[layout.occupants[access.address]])
+      account.charge(access, cause, routine)
+    }
+  }
+
+  prove account.elapsed == machine.clock - machine.start
+  account.lines = machine.lines()
+  account
+}
+
+// Each word time is in one row of each table, and there's a row for each cause and each routine.
+pub spec fn Account.adds_up(self, program: Program) -> Bool {
+  @by_cause.size == Cause.all.size
+    and @by_routine.size == program.routines.size
+    and @by_cause.sum() == @elapsed
+    and @by_routine.sum() == @elapsed
+    and (every share in @by_cause { share >= 0 })
+    and every share in @by_routine { share >= 0 }
+}
+
+inline fn Account.charge(edit self, access: Access, cause: Cause, routine: Size) {
+  @elapsed += access.wait + access.work
+  @by_routine[routine] += access.wait + access.work
+  @by_cause[Int(cause)] += access.wait
+  @by_cause[Int(Cause.working)] += access.work
+  @by_wait[access.wait] += 1
 }
 
 fn cause_of_wait(access: Access, is_variable: Bool) -> Cause {

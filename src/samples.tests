@@ -2,7 +2,7 @@
 import random
 import ./builder { Builder }
 import ./drum
-import ./emulator
+import ./emulator { Access, Accesses, Image, Line, Machine }
 import ./layout { Layout }
 import ./profile { Profile, Transition }
 import ./program { Program }
@@ -34,8 +34,22 @@ pub fn countdown() -> Program {
   code.finish(top)
 }
 
+pub data Run { lines: List<Line>, elapsed: Size }
+
+// Runs until the program halts, and tells `observe` of each access.
+pub fn run(image: Image, observe: fn(Access)) -> Run {
+  var machine = Machine.new(image)
+  while not machine.has_halted {
+    Accesses { fetch, operand } = machine.step()
+    observe(fetch)
+    if operand is some(access) { observe(access) }
+  }
+
+  Run { lines: machine.lines(), elapsed: machine.elapsed() }
+}
+
 pub fn printed(program: Program, layout: Layout) -> List<Text> {
-  emulator.run(program.image(layout), _ => {}).lines.map(line => line.text)
+  run(program.image(layout), _ => {}).lines.map(line => line.text)
 }
 
 pub fn printed_naively(program: Program) -> List<Text> { printed(program, program.naive_layout()) }
@@ -84,7 +98,7 @@ pub fn evaluate(write: fn(edit Builder)) -> i32 {
 // Runs a program, and adds up its waits.
 pub fn emulated_waiting(program: Program, layout: Layout) -> Int {
   var waiting = 0
-  _ = emulator.run(program.image(layout), access => waiting += access.wait)
+  _ = run(program.image(layout), access => waiting += access.wait)
   waiting
 }
 
