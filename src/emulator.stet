@@ -73,7 +73,7 @@ spec fn arrival(now: Int, address: Int) -> Int {
 // When the machine has finished an instruction, as README.md describes it.
 spec fn time_after(machine: Machine, order: Instruction) -> Int {
   decoded = arrival(machine.clock, machine.at) + if order.is_indexed { 3 } else { 2 }
-  operand = order.operand + if order.is_indexed { machine.index } else { 0 }
+  operand = machine.operand_of(order)
   order.op.time + if order.op.operand is :word { arrival(decoded, operand) + 1 } else { decoded }
 }
 
@@ -85,7 +85,11 @@ pub inline fn Machine.step(edit self) -> Accesses {
   }
 
   // The accesses account for all of that time.
-  claim if succeeds { @clock == old @clock + result.time() }
+  claim if succeeds {
+    result.are_timed_from(old @clock) and @clock == old @clock + result.time()
+  }
+
+  claim if succeeds { @has_obeyed(old self, result) }
 
   order = instruction.decode(@words[@at]) else fail Fault.not_an_instruction
   operand = effective_operand(order, @index)
@@ -116,6 +120,49 @@ pub inline fn Machine.step(edit self) -> Accesses {
   }
 
   accesses
+}
+
+pub spec fn Machine.operand_of(self, order: Instruction) -> Int {
+  order.operand + if order.is_indexed { @index } else { 0 }
+}
+
+// What a step does, apart from the time that it takes.
+pub spec fn Machine.has_obeyed(self, before: Machine, accesses: Accesses) -> Bool {
+  order = instruction.decode(before.words[before.at]) else return false
+  (op, operand) = (order.op, before.operand_of(order))
+  word = before.words.get(operand) else return false
+  is_taken = (op is :if_negative and @accumulator < 0) or (op is :if_zero and @accumulator == 0)
+  decoding = if order.is_indexed { 3 } else { 2 }
+  calculate(op, before.accumulator, if op.operand is :word { word } else { i32(operand) })
+      == @accumulator
+    and @words
+      == (if op is :store {
+        before.words.with_item_at(operand, @accumulator)
+      } else {
+        before.words
+      })
+    and @index == (if op is :set_index { @accumulator } else { before.index })
+    and @link == (if op is :call { operand } else { before.link })
+    and @at == (if is_taken { operand } else if op is :resume { before.link } else { order.next })
+    and @printed
+      == (if op is :print { before.printed + characters(@accumulator) } else { before.printed })
+    and @has_halted == (before.has_halted or op is :halt)
+    and @start == before.start
+    and accesses.fetch.address == before.at
+    and match accesses.operand {
+      some(access) => op.operand is :word
+        and (access.address, accesses.fetch.work, access.work) == (operand, decoding, 1 + op.time)
+        and (access.purpose is :table_entry) == order.is_indexed
+      none => op.operand is not :word and accesses.fetch.work == decoding + op.time
+    }
+}
+
+// Each wait ends as its word arrives.
+pub spec fn Accesses.are_timed_from(self, now: Int) -> Bool {
+  @fetch.wait == (@fetch.address - now).floor_mod(drum.sectors)
+    and if @operand is some(access) {
+      access.wait == (Int(access.address) - @fetch.address - @fetch.work).floor_mod(drum.sectors)
+    }
 }
 
 pub spec fn Accesses.time(self) -> Int {

@@ -98,9 +98,23 @@ pub fn Program.image(self, layout: Layout) -> Image {
     result.words[layout.addresses[word]] == @contents(word, layout)
   }
 
+  claim @is_loaded(result.words, layout, @numbers) and result.entry == layout.addresses[@entry]
+
   Image {
     words: layout.occupants.map(word => @contents(word, layout)),
     entry: layout.addresses[@entry],
+  }
+}
+
+// Each instruction and each number is at its own address.
+pub spec fn Program.is_loaded(self, words: [i32], layout: Layout, numbers: [i32]) -> Bool {
+  words.size == drum.capacity and numbers.size == @numbers.size and every word: Word {
+    found = words[layout.addresses[word]]
+    if word < @code.size {
+      instruction.decode(found) == relocated(@code[word].instruction, layout)
+    } else if word < @size() {
+      found == numbers[word - @code.size]
+    }
   }
 }
 
@@ -109,7 +123,7 @@ fn Program.contents(self, word: Word, layout: Layout) -> i32 {
   if word < @size() { @numbers[Int(word) - @code.size] } else { 0 }
 }
 
-fn relocated(written: Instruction, layout: Layout) -> Instruction {
+pub fn relocated(written: Instruction, layout: Layout) -> Instruction {
   operand = match written.op.operand {
     :word | :code => layout.addresses[written.operand]
     :count | :unused => written.operand

@@ -1,6 +1,7 @@
 // Runs a program in two layouts, and accounts for each word time.
 import ./drum
-import ./emulator { Access, Accesses, Line, Machine }
+import ./emulator { Access, Accesses, Line }
+import ./execution { Execution }
 import ./layout { Layout }
 import ./program { Program }
 
@@ -39,11 +40,14 @@ pub fn Account.of(program: Program, layout: Layout) -> Account {
     by_wait: List.filled(drum.sectors, 0),
   }
 
-  var machine = Machine.new(program.image(layout))
+  var machine = execution.start(program, layout)
+  spec var run = Execution { program, layout }
   while not machine.has_halted {
+    invariant run.is_on(machine) and run.program == program and run.layout == layout
     invariant account.adds_up(program) and account.elapsed == machine.clock - machine.start
 
-    Accesses { fetch, operand } = machine.step()
+    Accesses { fetch, operand } = execution.step(edit machine, proof_only(run))
+    spec run = run.stepped()
     routine = program.code[layout.occupants[fetch.address]].routine
     account.charge(fetch, cause_of_wait(fetch, false), routine)
     if operand is some(access) {
