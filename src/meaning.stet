@@ -42,6 +42,10 @@ pub spec fn progress_after(program: Program, steps: Int) -> Progress {
   }
 }
 
+pub spec fn halts_after(program: Program, steps: Int) -> Bool {
+  steps >= 0 and progress_after(program, steps).status is :halted
+}
+
 pub spec fn next(program: Program, now: Progress) -> Progress {
   opaque
 

@@ -1,8 +1,10 @@
 // Counts how often each word is wanted after each other one. A program takes the same path wherever
 // its words are, so one run's profile gives the exact waiting under any layout.
 import ./drum
-import ./emulator { Access, Accesses, Machine }
+import ./emulator { Access, Accesses }
+import ./execution { Execution }
 import ./layout { Layout }
+import ./meaning { Steps, Visit }
 import ./program { Program, Word }
 
 // The machine is ready for `to` when `gap` word times have passed since `from` reached its head.
@@ -27,9 +29,18 @@ pub data LeftItsTable { instruction: Word }
 
 // Runs the program in the naive layout, where each word's address is its number.
 pub fn Profile.of(program: Program) -> Profile {
-  var machine = Machine.new(program.image(program.naive_layout())), tally = Tally.new()
+  claim if succeeds { result.is_of(program) }
+
+  naive = program.naive_layout()
+  var machine = execution.start(program, naive), tally = Tally.new()
+  spec var run = Execution { program, layout: naive }
   while not machine.has_halted {
-    Accesses { fetch, operand } = machine.step()
+    invariant run.is_on(machine) and run.program == program and run.layout == naive
+    invariant run.progress().status is not :strayed and tally.visits == run.progress().visits
+    invariant tally.is_right()
+
+    Accesses { fetch, operand } = execution.step(edit machine, proof_only(run))
+    spec run = run.stepped()
     tally.visit(fetch)
     if operand is some(access) {
       if access.purpose is :table_entry
@@ -41,7 +52,22 @@ pub fn Profile.of(program: Program) -> Profile {
     }
   }
 
+  prove Profile { transitions: tally.transitions }.has_the_waits(program, Steps {
+    count: run.steps,
+  })
+
   Profile { transitions: tally.transitions }
+}
+
+// The program halts with no index leaving its table, and this gives its waiting in any layout.
+pub spec fn Profile.is_of(self, program: Program) -> Bool {
+  any steps: Steps { @has_the_waits(program, steps) }
+}
+
+pub spec fn Profile.has_the_waits(self, program: Program, steps: Steps) -> Bool {
+  visits = meaning.progress_after(program, steps.count).visits
+  meaning.halts_after(program, steps.count)
+    and every layout: Layout { @cost(layout) == meaning.waiting(visits, layout) }
 }
 
 const bucket_count = 4096
@@ -49,19 +75,54 @@ const bucket_count = 4096
 // A hash table that's chained through the transitions. `chains` starts with a link to each bucket's
 // first transition, and then has one from each transition to the next. A link is the position in
 // `chains` of the one after it, or 0 at the end.
-type Tally { transitions: List<Transition>, chains: List<u32>, previous: Access? = none }
+type Tally {
+  transitions: List<Transition>,
+  chains: List<u32>,
+  previous: Access? = none,
+  visits: ProofOnly<List<Visit>> = proof_only([]),
+}
+
+spec fn Tally.is_right(self) -> Bool {
+  (every layout: Layout {
+    total_waiting(@transitions, layout) == meaning.waiting(@visits, layout)
+  })
+    and match @previous {
+      some(last) => @visits.last() == Visit { word: last.address, work: last.work }
+      none => @visits.is_empty()
+    }
+}
 
 fn Tally.new() -> Tally {
+  claim result.is_right() and result.visits.is_empty()
+
   Tally { transitions: [], chains: List.filled(bucket_count, u32(0)) }
 }
 
 inline fn Tally.visit(edit self, access: Access) {
+  spec visit = Visit { word: access.address, work: access.work }
+  proved require @is_right()
+  claim @is_right() and @visits == old @visits + [visit]
+
+  prove every layout: Layout {
+    meaning.waiting(@visits + [visit], layout)
+      == meaning.waiting(@visits, layout) + meaning.wait_for(visit.word, @visits, layout)
+  } by {
+    meaning.one_more_visit(@visits, visit, layout)
+  }
+
   if @previous is some(last) { @count(last.address, access.address, last.work) }
   @previous = access
+  @visits = proof_only(@visits + [visit])
 }
 
 // New ones go at the end of their chain, since the commonest tend to be met first.
 inline fn Tally.count(edit self, from: Word, to: Word, gap: u8) {
+  claim every layout: Layout {
+    total_waiting(@transitions, layout)
+      == total_waiting(old @transitions, layout)
+        + Transition { from, to, gap, count: 1 }.waiting(layout)
+  }
+
   var at = (Int(from) + 1597 * Int(to)) % bucket_count
   while @chains[at] != 0 {
     at = @chains[at]
@@ -91,9 +152,11 @@ pub spec fn Transition.waiting(self, layout: Layout) -> Int {
   @waiting_between(layout.sector_of(@from), layout.sector_of(@to))
 }
 
-pub spec fn Profile.cost(self, layout: Layout) -> Int {
-  @transitions.sum(step => step.waiting(layout))
+spec fn total_waiting(transitions: [Transition], layout: Layout) -> Int {
+  transitions.sum(step => step.waiting(layout))
 }
+
+pub spec fn Profile.cost(self, layout: Layout) -> Int { total_waiting(@transitions, layout) }
 
 // Says whether the run kept to a program's own words.
 pub fn Profile.stays_below(self, word_count: Size) -> Bool {
