@@ -8,6 +8,13 @@ const figure_width = 10
 const bar_width = 26
 
 pub fn breakdown(program: Program, race: Race) -> Text {
+  proved require race.naive.adds_up(program) and race.annealed.adds_up(program)
+
+  // Each table is given all of both runs' time.
+  claim before comparison(_, _, naive_times, annealed_times) {
+    naive_times.sum() == race.naive.elapsed and annealed_times.sum() == race.annealed.elapsed
+  }
+
   causes = Cause.all.map(cause => "{cause.title}")
   "\nWHERE THE REVOLUTIONS WENT\n"
     + comparison("By cause", causes, race.naive.by_cause, race.annealed.by_cause)
@@ -19,6 +26,9 @@ pub fn breakdown(program: Program, race: Race) -> Text {
 
 // Takes each row's word times under both layouts.
 fn comparison(heading: Str, titles: [Text], naive_times: [Int], annealed_times: [Int]) -> Text {
+  // No time is without a row.
+  proved require naive_times.size == titles.size and annealed_times.size == titles.size
+
   (naive, annealed) = (revolutions(naive_times), revolutions(annealed_times))
   longest = (naive + annealed).max() else 0
 

@@ -40,7 +40,7 @@ fn run(options: Options) {
 
   io.write_stdout(report.cooling_summary(options.moves, Clock.monotonic() - start, annealed.cost))
 
-  race = Race.run(program, annealed.layout, annealed.cost)
+  race = Race.run(program, profile, annealed)
   io.write_stdout(report.almanac_pages(race, options.full))
   io.write_stdout(report.race_chart(race))
   io.write_stdout(breakdown(program, race))

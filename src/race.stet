@@ -1,8 +1,11 @@
 // Runs a program in two layouts, and accounts for each word time.
+import ./anneal { Annealed }
 import ./drum
-import ./emulator { Access, Accesses, Line }
+import ./emulator { Access, Accesses, Line, lines_in }
 import ./execution { Execution }
 import ./layout { Layout }
+import ./meaning { Progress, Steps }
+import ./profile { Profile }
 import ./program { Program }
 
 // A variable is a word that some instruction stores into.
@@ -27,6 +30,13 @@ pub data Account {
 pub fn Account.of(program: Program, layout: Layout) -> Account {
   claim if succeeds { result.adds_up(program) }
 
+  // It's an account of what the program says to do.
+  claim every steps: Steps {
+    if succeeds and meaning.halts_after(program, steps.count) {
+      result.tells_of(meaning.progress_after(program, steps.count), layout)
+    }
+  }
+
   var is_variable = List.filled(drum.capacity, false)
   for order in program.code {
     if order.instruction.op is :store { is_variable[order.instruction.operand] = true }
@@ -45,6 +55,8 @@ pub fn Account.of(program: Program, layout: Layout) -> Account {
   while not machine.has_halted {
     invariant run.is_on(machine) and run.program == program and run.layout == layout
     invariant account.adds_up(program) and account.elapsed == machine.clock - machine.start
+    invariant run.progress().status is :strayed
+      or account.by_cause[0] == meaning.working(run.progress().visits)
 
     Accesses { fetch, operand } = execution.step(edit machine, proof_only(run))
     spec run = run.stepped()
@@ -56,9 +68,24 @@ pub fn Account.of(program: Program, layout: Layout) -> Account {
     }
   }
 
-  prove account.elapsed == machine.clock - machine.start
   account.lines = machine.lines()
+  prove run.progress().status is :strayed or account.tells_of(run.progress(), layout)
+  prove every steps: Steps {
+    if meaning.halts_after(program, steps.count) {
+      meaning.progress_after(program, steps.count) == run.progress()
+    }
+  } by {
+    meaning.a_run_stops_once(program, min(run.steps, steps.count), max(run.steps, steps.count))
+  }
+
   account
+}
+
+spec fn Account.tells_of(self, run: Progress, layout: Layout) -> Bool {
+  waiting = meaning.waiting(run.visits, layout)
+  @printout() == lines_in(run.printed)
+    and @elapsed == meaning.working(run.visits) + waiting
+    and @by_cause.get(Int(Cause.working)) == @elapsed - waiting
 }
 
 // Each word time is in one row of each table, and there's a row for each cause and each routine.
@@ -96,18 +123,40 @@ pub fn Account.lines_by(self, time: Int) -> Size { @lines.count(line => line.fin
 
 pub data Race { naive: Account, annealed: Account }
 
-// `expected_waiting` is the annealer's cost for its layout.
-pub fn Race.run(program: Program, annealed: Layout, expected_waiting: Int) -> Race {
-  race = Race {
+fn Race.of(program: Program, profile: ProofOnly<Profile>, annealed: Layout) -> Race {
+  proved require profile.is_of(program)
+
+  // Both layouts print the same almanac.
+  claim if succeeds { result.naive.printout() == result.annealed.printout() }
+
+  // Each waits for as long as the profile says, and that's all the difference between them.
+  claim if succeeds {
+    result.naive.waiting() == profile.cost(program.naive_layout())
+      and result.annealed.waiting() == profile.cost(annealed)
+      and result.naive.elapsed - result.naive.waiting()
+        == result.annealed.elapsed - result.annealed.waiting()
+  }
+
+  claim if succeeds {
+    result.naive.adds_up(program) and result.annealed.adds_up(program)
+  }
+
+  Race {
     naive: Account.of(program, program.naive_layout()),
     annealed: Account.of(program, annealed),
   }
+}
 
+// Runs the race. Its checks repeat what's proved of `Race.of`, which doesn't rest on them.
+pub fn Race.run(program: Program, profile: Profile, annealed: Annealed) -> Race {
+  proved require profile.is_of(program) and annealed.cost == profile.cost(annealed.layout)
+
+  race = Race.of(program, proof_only(profile), annealed.layout)
   if race.naive.printout() != race.annealed.printout() {
     panic("the two layouts printed different almanacs")
   }
 
-  if race.annealed.waiting() != expected_waiting {
+  if race.annealed.waiting() != annealed.cost {
     panic("the annealer's cost differs from the emulator's waiting")
   }
 

@@ -1,7 +1,5 @@
 import ./almanac
-import ./anneal
 import ./builder { Builder }
-import ./profile { Profile }
 import ./samples
 import ./slow_machine
 
@@ -35,8 +33,9 @@ test "the shares add up, wherever the words are" (seed: Int) {
 test "both sides of a real race match a drum that turns a word at a time" {
   set_time_limit(120s)
   program = almanac.build(almanac.Request { year: 1957, month: 2 })
-  annealed = anneal.anneal(program, Profile.of(program), 20_000, 1, _ => {})
-  race = Race.run(program, annealed.layout, annealed.cost)
+  profile = Profile.of(program)
+  annealed = anneal.anneal(program, profile, 20_000, 1, _ => {})
+  race = Race.run(program, profile, annealed)
   for (account, layout) in [
     (race.naive, program.naive_layout()),
     (race.annealed, annealed.layout),

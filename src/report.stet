@@ -62,6 +62,8 @@ fn whole_revolutions(word_times: Int) -> Text { revolutions([word_times])[0].wit
 
 // A page ends with a blank line.
 pub fn almanac_pages(race: Race, shows_all: Bool) -> Text {
+  proved require race.naive.printout() == race.annealed.printout()
+
   lines = race.annealed.printout()
   first_page = (lines.find_where(line => line.is_empty()) else panic("a page is printed")) + 1
   shown = if shows_all { lines.size } else { first_page }
@@ -78,6 +80,9 @@ pub fn almanac_pages(race: Race, shows_all: Bool) -> Text {
 
 // Shows both lanes at each quarter of the winner's run, and again when the other finishes.
 pub fn race_chart(race: Race) -> Text {
+  // The annealed layout is never slower than the naive one.
+  proved require race.annealed.elapsed <= race.naive.elapsed
+
   (naive, annealed) = (race.naive, race.annealed)
   var moments = List.filled_by(4, quarter => annealed.elapsed * (quarter + 1) / 4)
   if naive.elapsed > annealed.elapsed { moments.push(naive.elapsed) }
