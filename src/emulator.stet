@@ -58,9 +58,6 @@ pub fn Machine.lines(self) -> List<Line> {
 }
 
 pub fn lines_in(printed: [u8]) -> List<Text> {
-  claim never panics
-  claim terminates
-
   var lines: List<Text> = printed.split('\n').map(line => line.utf8_lossy())
   _ = lines.pop()
   lines

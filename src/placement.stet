@@ -83,7 +83,7 @@ pub inline fn Placement.try_vacancy(
   to: Sector,
   accepts: fn(Int) -> Bool,
 ) -> Bool {
-  proved require @links.pieces.is_loose(word)
+  proved require @links.pieces.is_loose(word) and @has_room(to)
   claim if result { @layout.sector_of(word) == to } else { @layout == old @layout }
 
   proof spots_give_the_cost(@links, @spots, @layout)
@@ -149,12 +149,16 @@ pub fn Placement.try_table(
     swap_for_now(edit @layout, edit @swaps, origin + entry, target)
   }
 
+  // The move is judged by its true price, even if it's then refused.
+  prove rise == @links.profile.cost(@layout) - @cost by {
+    prove table.has(table.first)
+    spots_give_the_cost(@links, @spots, @layout)
+  }
+
   if accepts(rise) {
     @cost += rise
     @swaps.clear()
     @room = room_in(@layout)
-    prove table.has(table.first)
-    proof spots_give_the_cost(@links, @spots, @layout)
     return true
   }
 

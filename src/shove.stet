@@ -126,6 +126,19 @@ pub inline fn Placement.try_shove(
   proved require @links.pieces.is_loose(first)
   claim result or @layout == old @layout
 
+  // Trying it on sectors alone gives the layout that making each step in the layout would.
+  claim if result {
+    any sent in 1..reach + 1 {
+      @layout == after_sending_all(
+        old @layout,
+        @is_table_word,
+        @shove.queue[..sent],
+        @shove.targets[..sent],
+        track,
+      )
+    }
+  }
+
   proof spots_give_the_cost(@links, @spots, @layout)
   spec before = @layout
   spec spots_before = @spots
@@ -145,6 +158,13 @@ pub inline fn Placement.try_shove(
       @is_table_word,
       @shove.queue[caught_up..sent],
       @shove.targets[caught_up..sent],
+      track,
+    )
+    invariant planned == after_sending_all(
+      before,
+      @is_table_word,
+      @shove.queue[..sent],
+      @shove.targets[..sent],
       track,
     )
     invariant undone(@layout, @swaps) == before
@@ -173,6 +193,13 @@ pub inline fn Placement.try_shove(
       @is_table_word,
       @shove.queue[caught_up..sent],
       @shove.targets[caught_up..sent],
+      track,
+    )
+    prove planned == after_sending_all(
+      before,
+      @is_table_word,
+      @shove.queue[..sent],
+      @shove.targets[..sent],
       track,
     )
     spec next = after_sending(planned, @is_table_word, word, to, track)
@@ -209,12 +236,16 @@ pub inline fn Placement.try_shove(
     sent += 1
   }
 
+  // The shove is judged by its true price, even if it's then refused.
+  prove rise == @links.profile.cost(planned) - @cost by {
+    spots_give_the_cost(@links, @spots, planned)
+  }
+
   is_kept = blocked < sent and accepts(rise)
   if is_kept {
     @cost += rise
     @shove.catch_up(edit @layout, edit @swaps, @is_table_word, caught_up, sent, track)
     @swaps.clear()
-    proof spots_give_the_cost(@links, @spots, @layout)
   } else {
     @room = room_before
     while undo_last(edit @layout, edit @swaps) is not none {
@@ -327,6 +358,7 @@ inline fn Shove.tidy(edit self, edit spots: Spots, layout: Layout, queued: Int, 
   }
 
   claim @is_idle() and agree(spots, layout)
+  claim @queue == old @queue and @targets == old @targets
 
   for done in 0..queued {
     invariant every word: Word {
