@@ -2,22 +2,65 @@
 // the generator, and a number can be looked at before it's known to be wanted.
 import random { Rng }
 
+spec data Steps { count: Int }
+
 // `used` and `drawn` count round the ring, and the next numbers lie between them.
 pub type Draws { rng: Rng, ring: [u64; 256], used: u8 = 0, drawn: u8 = 0 }
 
-pub fn Draws.new(seed: Int) -> Draws { Draws { rng: random.new(seed), ring: [0; 256] } }
+// Returns the generator's next number, and what it's like afterward.
+fn advanced(rng: Rng) -> (u64, Rng) {
+  var after = rng
+  (after.next(), after)
+}
+
+// The number that a generator gives after it has given `n` others.
+spec fn nth_number(rng: Rng, n: Int) -> u64 {
+  decreases n
+
+  if n <= 0 { advanced(rng).0 } else { nth_number(advanced(rng).1, n - 1) }
+}
+
+// The same, of the numbers in the ring and then the generator's.
+spec fn Draws.upcoming(self, n: Int) -> u64 {
+  stock = Int(@drawn -% @used)
+  if n < stock { @ring[(@used + n).floor_mod(256)] } else { nth_number(@rng, n - stock) }
+}
+
+// So many numbers have been used, and no other was lost, repeated or put out of order.
+spec fn Draws.is_after(self, before: Draws, count: Int) -> Bool {
+  every k: Steps {
+    k.count < 0 or @upcoming(k.count) == before.upcoming(k.count + count)
+  }
+}
+
+pub fn Draws.new(seed: Int) -> Draws {
+  claim every n: Size { result.upcoming(n) == nth_number(random.new(seed), n) }
+
+  Draws { rng: random.new(seed), ring: [0; 256] }
+}
 
 // Draws five more numbers, which is about what a move uses, if there's room for them. That's nearly
 // free where the processor is waiting for something else.
 pub inline fn Draws.restock(edit self) {
+  claim @is_after(old self, 0)
+
   if @drawn -% @used <= 250 { @draw(5) }
 }
 
 // Returns 64 random bits.
 pub inline fn Draws.next(edit self) -> u64 {
+  claim result == (old self).upcoming(0) and @is_after(old self, 1)
+
   at = @used
   bits = @peek(at)
+  spec stocked = self
   @used = at +% 1
+  prove every k: Steps {
+    k.count < 0 or @upcoming(k.count) == (old self).upcoming(k.count + 1)
+  } by {
+    prove k.count < 0 or @upcoming(k.count) == stocked.upcoming(Steps { count: k.count + 1 }.count)
+  }
+
   bits
 }
 
@@ -45,6 +88,10 @@ pub inline fn Draws.below_if(edit self, is_wanted: Bool, n: Size) -> Size {
 
 // Takes `used` as `at`, which keeps it in a register from one draw to the next.
 inline fn Draws.peek(edit self, at: u8) -> u64 {
+  proved require at == @used
+  claim result == @upcoming(0) and @is_after(old self, 0)
+  claim @used == old @used and @used != @drawn
+
   if at == @drawn { @refill() }
 
   @ring[at]
@@ -59,12 +106,42 @@ fn Draws.skip_biased(edit self, n: u64) -> u8 {
   @used
 }
 
-simd fn Draws.refill(edit self) { @draw(128) }
+simd fn Draws.refill(edit self) {
+  proved require @used == @drawn
+  claim @is_after(old self, 0) and @used == old @used and @used != @drawn
+
+  @draw(128)
+}
 
 inline fn Draws.draw(edit self, count: u8) {
+  // No number is overwritten before it's used.
+  proved require Int(@drawn -% @used) + count < 256
+  claim @is_after(old self, 0) and @used == old @used and @drawn == old @drawn +% count
+
   var rng = @rng
   start = @drawn
-  for n in 0..count { @ring[start +% u8(n)] = rng.next() }
+  for n in 0..count {
+    invariant every k in 0..Int(start -% @used) + n {
+      @ring[(@used + k).floor_mod(256)] == (old self).upcoming(k)
+    }
+
+    invariant every k: Steps {
+      k.count < 0 or nth_number(rng, k.count) == nth_number(@rng, n + k.count)
+    }
+
+    prove nth_number(rng, 0) == nth_number(@rng, n)
+    spec before = rng
+    @ring[start +% u8(n)] = rng.next()
+    prove rng == advanced(before).1
+    prove every k: Steps {
+      k.count < 0 or nth_number(rng, k.count) == nth_number(@rng, n + 1 + k.count)
+    } by {
+      prove k.count < 0
+        or nth_number(before, Steps { count: k.count + 1 }.count)
+          == nth_number(@rng, n + k.count + 1)
+    }
+  }
+
   @drawn = start +% count
   @rng = rng
 }
