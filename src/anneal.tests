@@ -1,6 +1,7 @@
 import ./almanac
 import ./builder { Builder }
 import ./plain_annealer { Outcome }
+import ./profile { Transition }
 import ./samples
 import ./sun { Place }
 
@@ -45,6 +46,24 @@ test "a generated program anneals just as it does plainly" (moves: FewMoves, see
 test "so does one whose counts are too large for a passage" (moves: FewMoves, seed: Int) {
   program = samples.tangle(seed)
   expect_the_plain_outcome(program, samples.repeated(Profile.of(program), 10_000), moves, seed)
+}
+
+// `two_tables` has 13 instructions, tables at 13 and 83, and then three numbers.
+const linked_words: [u16] = [0, 1, 2, 12, 13, 14, 77, 82, 83, 84, 85, 87]
+type LinkedWord = Size where it < linked_words.size
+type Count = u32 where 1 <= it <= 200_000
+type MadeUpSteps = List<(LinkedWord, LinkedWord, u8, Count)> where it.size <= 30
+
+// No run has these: words that lead to themselves, tables that lead to each other, and words that
+// are left more often than they're reached.
+test "so does a made-up profile" (steps: MadeUpSteps, seed: Int) {
+  sample = samples.two_tables()
+  transitions = steps.map(((from, to, gap, count)) => {
+    Transition { from: linked_words[from], to: linked_words[to], gap, count }
+  })
+
+  program = each(sample, samples.crowded(sample, 5))
+  expect_the_plain_outcome(program, Profile { transitions }, 600, seed)
 }
 
 test "so does the almanac" {

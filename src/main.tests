@@ -20,6 +20,36 @@ test "the annealed layout wins the race" with scenarios {
   })
 }
 
+// Returns the naive and the annealed figure in each row of a table, ending with its totals.
+fn figures(report: Str, heading: Str) -> List<(Int, Int)> {
+  lines = report.lines()
+  top = lines.find_where(line => line.starts_with("  {heading}")) else panic("it has the table")
+  rows = lines[top + 1..].split_where(line => line.is_empty())[0]
+  rows.map(row => (number_in(row[30..40]), number_in(row[40..50])))
+}
+
+fn number_in(text: Str) -> Int {
+  text.trim().replace(",", "").to_int() else panic("it's a number")
+}
+
+test "the printed tables account for each revolution once" with scenarios {
+  with_tool(() => {
+    report = run_command("--month 2 --moves {each(0, 1, 3000)}").stdout
+    (by_cause, by_routine) = (figures(report, "By cause"), figures(report, "By routine"))
+    expect by_cause.size == 5 + 1 and by_routine.size == 8 + 1
+    (naive, annealed) = by_cause[5]
+    expect annealed <= naive and by_routine[8] == (naive, annealed)
+    for rows in [by_cause[..5], by_routine[..8]] {
+      expect rows.sum(row => row.0) == naive and rows.sum(row => row.1) == annealed
+    }
+
+    // The race's last frame is when the naive layout finishes, at 16 ms a revolution.
+    seconds = naive * 16 / 1000
+    last_frame = report.lines().last_where(line => line.contains("  naive     █"))
+    expect last_frame?.first_bytes(9) == "  0:{seconds / 60}:{(seconds % 60).zero_pad(2)}"
+  })
+}
+
 test "with no moves it's a dead heat" with scenarios {
   with_tool(() => {
     stdout = run_command("--month 2 --moves 0 --latitude -33.9 --longitude -70.6 --zone -4").stdout

@@ -60,3 +60,29 @@ test "a shove on a crowded drum goes just as the plain one does" {
     expect fast.cost == plain.cost and fast.layout.addresses == plain.layout.addresses
   }
 }
+
+// Here the placement has to take back the swaps that it made to see who's on the track.
+test "a refused shove is priced as the plain one is, and leaves no trace" (seed: Int) {
+  program = samples.crowded(samples.tangle(seed), each(0, 20))
+  profile = Profile.of(program)
+  var fast = Placement.new(program, profile), plain = plain_annealer.Annealer.new(program, profile)
+  var rng = random.new(seed)
+  for _ in 0..10 {
+    word = fast.links.movable[rng.below(fast.links.movable.size)]
+    (is_later, distance, track) = (rng.chance(0.5), rng.between(1, 63), rng.below(2))
+    direction: Direction = if is_later { :later } else { :earlier }
+    (addresses, cost) = (copy fast.layout.addresses, fast.cost)
+    var quoted = 0
+    is_kept = fast.try_shove(word, direction, distance, longest_shove, track, rise => {
+      quoted = rise
+      false
+    })
+
+    expect not is_kept and fast.cost == cost and fast.layout.addresses == addresses
+    expect fast.matches_its_layout()
+
+    _ = fast.try_shove(word, direction, distance, longest_shove, track, _ => true)
+    plain.shove(word, is_later, distance, longest_shove, track)
+    expect quoted == plain.cost - cost and fast.layout.addresses == plain.layout.addresses
+  }
+}
