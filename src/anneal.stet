@@ -37,16 +37,10 @@ pub fn anneal<E>(
       and program.tables_are_whole(result.layout)
   }
 
-  spec naive = program.naive_layout()
   var annealer = Annealer.new(program, profile, seed)
   var best = Annealed { layout: annealer.placement.layout, cost: annealer.placement.cost }
   scale = typical_count(profile)
   for n in 0..stage_count {
-    invariant annealer.placement.links.pieces.are_of(program)
-      and annealer.placement.links.profile == profile
-    invariant best.cost == profile.cost(best.layout) and best.cost <= profile.cost(naive)
-    invariant program.tables_are_whole(best.layout)
-
     temperature = scale * hottest * (coldest / hottest).pow(F64(n) / F64(stage_count - 1))
     tried = moves / stage_count + Int(n < moves % stage_count)
     kept = annealer.try_moves(program, temperature, tried)
@@ -90,8 +84,6 @@ fn Annealer.try_moves(edit self, program: Program, temperature: F64, moves: Size
 
   var kept = 0
   for done in 0..moves by moves_per_table_move {
-    invariant @placement.links == old @placement.links
-
     table = program.tables[@draws.below(program.tables.size)]
     base = u16(@draws.below(drum.capacity - table.size + 1))
     kept += Int(@placement.try_table(table, base, rise => accepts(edit @draws, rise, temperature)))

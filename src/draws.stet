@@ -53,13 +53,7 @@ pub inline fn Draws.next(edit self) -> u64 {
 
   at = @used
   bits = @peek(at)
-  spec stocked = self
   @used = at +% 1
-  prove every k: Steps {
-    k.count < 0 or @upcoming(k.count) == (old self).upcoming(k.count + 1)
-  } by {
-    prove k.count < 0 or @upcoming(k.count) == stocked.upcoming(Steps { count: k.count + 1 }.count)
-  }
 
   bits
 }
@@ -129,10 +123,8 @@ inline fn Draws.draw(edit self, count: u8) {
       k.count < 0 or nth_number(rng, k.count) == nth_number(@rng, n + k.count)
     }
 
-    prove nth_number(rng, 0) == nth_number(@rng, n)
     spec before = rng
     @ring[start +% u8(n)] = rng.next()
-    prove rng == advanced(before).1
     prove every k: Steps {
       k.count < 0 or nth_number(rng, k.count) == nth_number(@rng, n + 1 + k.count)
     } by {

@@ -188,16 +188,8 @@ inline fn visit(edit clock: Size, purpose: Purpose, address: Address, work: u8) 
   claim old clock + result.wait == arrival(old clock, address)
 
   wait = drum.wait(clock, drum.sector_of(address))
-  proof turning_takes_the_wait(clock, address)
   clock += wait + work
   Access { purpose, address, wait, work }
-}
-
-proof fn turning_takes_the_wait(now: Int, address: Int) {
-  decreases (address - now).floor_mod(64)
-  claim arrival(now, address) == now + (address - now).floor_mod(64)
-
-  if now.floor_mod(64) != address.floor_mod(64) { turning_takes_the_wait(now + 1, address) }
 }
 
 // Returns what an operation leaves in the accumulator, or none if it's a quotient that won't fit.

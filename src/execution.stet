@@ -110,17 +110,10 @@ proof fn a_step_follows(
   spec word = written.operand + if written.is_indexed { now.index } else { 0 }
   spec order = relocated(written, layout)
   prove instruction.decode(before.words[before.at]) == order
-  if written.is_indexed and not meaning.is_in_table(program, written.operand, word) {
-    prove then.status is :strayed
-  } else if written.op.operand is :word {
-    prove program.code.size <= word < program.size()
-    prove before.operand_of(order) == layout.addresses[word]
-    prove before.words[layout.addresses[word]] == now.numbers[word - program.code.size]
-    prove after.accumulator == then.accumulator and then.status is :running
-    prove program.is_loaded(after.words, layout, then.numbers)
-  } else {
-    prove after.accumulator == then.accumulator and then.status is :running | :halted
-    prove after.words == before.words and then.numbers == now.numbers
+
+  // An index that stays in its table reaches the same entry, since the table is whole.
+  prove if written.op.operand is :word and then.status is not :strayed {
+    before.operand_of(order) == layout.addresses[word]
   }
 }
 

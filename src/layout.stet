@@ -112,7 +112,6 @@ pub proof fn occupants_decide_a_layout(a: Layout, b: Layout) {
   require a.word_count == b.word_count and every at: Address { a.occupants[at] == b.occupants[at] }
   claim a == b
 
-  prove every word: Word { a.addresses[word] == b.addresses[word] }
   prove every sector in 0..drum.sectors { a.vacancies[sector] == b.vacancies[sector] } by {
     prove every track in 0..drum.tracks {
       has_bit(a.vacancies[sector], track) == has_bit(b.vacancies[sector], track)

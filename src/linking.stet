@@ -26,13 +26,6 @@ fn flows_of(pieces: Pieces, profile: Profile, by_word: ByWord, word: Word) -> Li
   var flows = List<Flow>()
   positions = by_word.of(word)
   for n, at in positions {
-    invariant every flow in flows {
-      flow.other != word
-        and if profile.stays_below(pieces.word_count) {
-          flow.other < pieces.word_count and word < pieces.word_count
-        }
-    }
-
     invariant every trial: Trial {
       every kind: Kind {
         if trial.piece == word and kind.end == by_word.end {
@@ -41,8 +34,6 @@ fn flows_of(pieces: Pieces, profile: Profile, by_word: ByWord, word: Word) -> Li
         }
       }
     }
-
-    prove profile.transitions[at].word_at(by_word.end) == word
 
     // No move changes the wait between a piece and itself.
     link = pieces.link(profile.transitions[at])
@@ -132,7 +123,6 @@ fn ByWord.new(profile: Profile, pieces: Pieces, end: End) -> ByWord {
           <= steps.count(each => each.word_at(end) == word)
     } by {
       positions_are_counted(steps, end, word, at)
-      positions_are_counted(steps, end, word, at + 1)
     }
 
     word = step.word_at(end)
@@ -143,28 +133,14 @@ fn ByWord.new(profile: Profile, pieces: Pieces, end: End) -> ByWord {
       other == word or starts[word] < starts[other] or ends[other] <= starts[word]
     } by {
       prove starts[other] >= ends[other] - listed(pieces, steps, end, other)
-      cases other < word
     }
 
     positions[starts[word]] = u32(at)
-    prove every other: Word {
-      other == word
-        or positions_of(steps, end, other, at) == positions_of(steps, end, other, at + 1)
-    }
-
-    prove positions_of(steps, end, word, at) == [at] + positions_of(steps, end, word, at + 1)
-    prove every n in Int(starts[word])..ends[word] {
-      positions[n] == positions_of(steps, end, word, at)[n - starts[word]]
-    }
   }
 
   prove every word: Word {
     starts[word] == ends[word] - listed(pieces, steps, end, word)
-  } by {
-    positions_are_counted(steps, end, word, 0)
   }
-
-  prove every word in 0..capacity { starts[word + 1] == ends[word] }
 
   ByWord { end, positions, starts }
 }
@@ -195,7 +171,6 @@ fn running_counts(profile: Profile, pieces: Pieces, end: End) -> List<u32> {
 
   var counts = List.filled(capacity + 1, u32(0))
   for at, step in profile.transitions {
-    invariant counts.size == capacity + 1
     invariant every word in 0..capacity + 1 {
       counts[word] == listed(pieces, steps[..at], end, word)
     }
@@ -204,19 +179,12 @@ fn running_counts(profile: Profile, pieces: Pieces, end: End) -> List<u32> {
   }
 
   for done in 0..capacity {
-    invariant counts.size == capacity + 1 and counts[0] == listed(pieces, steps, end, 0)
     invariant every word in done + 1..capacity + 1 {
       counts[word] == listed(pieces, steps, end, word)
     }
 
     invariant every word in 1..done + 1 {
       counts[word] == counts[word - 1] + listed(pieces, steps, end, word)
-    }
-
-    invariant every later in 0..done + 1 {
-      every earlier in 0..later {
-        counts[earlier] <= counts[later] - listed(pieces, steps, end, later)
-      }
     }
 
     counts[done + 1] += counts[done]
@@ -495,11 +463,6 @@ fn paired(word: Word, inward: [Flow], outward: [Flow]) -> List<Passage> {
       any flow in outward { flow.other == left.other }
     }
 
-    invariant every passage in passages {
-      (passage.before == word or any flow in inward { flow.other == passage.before })
-        and (passage.after == word or any flow in outward { flow.other == passage.after })
-    }
-
     invariant every trial: Trial {
       if trial.piece == word {
         trial.net_passages_rise(passages)
@@ -528,8 +491,6 @@ fn paired(word: Word, inward: [Flow], outward: [Flow]) -> List<Passage> {
           == trial.last_rise(:arrival, arrivals, passage.count)
             + trial.last_rise(:departure, departures, passage.count)
       }
-    } by {
-      a_passage_is_two_sides(trial, passage)
     }
 
     use_up(edit arrivals, passage.count)

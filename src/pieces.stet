@@ -26,24 +26,7 @@ pub fn Pieces.of(program: Program) -> Pieces {
 
   var first_word: List<Word> = List.filled_by(capacity, word => u16(word))
   var is_table = List.filled(capacity, false)
-  for n, table in program.tables {
-    invariant first_word.size == capacity and is_table.size == capacity
-    invariant every done in 0..n {
-      every word: Word {
-        if program.tables[done].has(word) {
-          is_table[word] and first_word[word] == program.tables[done].first
-        }
-      }
-    }
-
-    invariant every word: Word {
-      if is_table[word] {
-        any done in 0..n { program.tables[done].has(word) }
-      } else {
-        first_word[word] == word
-      }
-    }
-
+  for table in program.tables {
     first_word[table.first..table.first + table.size].fill(table.first)
     is_table[table.first..table.first + table.size].fill(true)
   }

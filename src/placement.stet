@@ -2,7 +2,7 @@
 //
 // Two moves in three are turned down, and only a word's sector affects the cost. So a move is tried
 // on `spots` and `room`, and the layout, which also has the tracks, follows if the move is kept.
-part shove
+part shove, shove_proof
 
 import ./drum { Address, Sector, Track, capacity }
 import ./layout { Layout }
@@ -118,9 +118,9 @@ pub fn Placement.try_table(
   spec before = @layout
   var rise = 0
   for step in 0..table.size {
-    invariant agree(@spots, @layout) and @layout.word_count == before.word_count
+    // The spots keep up with the layout, and the swaps lead back to where it began.
+    invariant agree(@spots, @layout) and undone(@layout, @swaps) == before
     invariant @links.waiting(@spots) == @cost + rise
-    invariant undone(@layout, @swaps) == before
     invariant every word: Word {
       if @is_table_word[word] {
         has_gone = table.has(word)
@@ -139,9 +139,7 @@ pub fn Placement.try_table(
     target = base + entry
     prove table.has(table.first + entry)
       and @layout.addresses[table.first + entry] == origin + entry
-    prove not @is_table_word[@layout.occupants[target]]
     step_aside(edit @layout, edit @swaps, target)
-    prove not @is_table_word[@layout.occupants[target]]
 
     // A table's links are all on its first word, so the others cost nothing.
     rise += relocate(@links, edit @spots, @layout.occupants[target], drum.sector_of(origin + entry))
@@ -151,7 +149,6 @@ pub fn Placement.try_table(
 
   // The move is judged by its true price, even if it's then refused.
   prove rise == @links.profile.cost(@layout) - @cost by {
-    prove table.has(table.first)
     spots_give_the_cost(@links, @spots, @layout)
   }
 

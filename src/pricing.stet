@@ -86,19 +86,6 @@ spec fn Trial.net_passages_rise(self, passages: [Passage]) -> Int {
   passages.sum(passage => @net_rise(passage))
 }
 
-// The rise on one visit to a passage's side, which is none if the piece stands in there.
-spec fn Trial.side(self, end: End, other: Word, lead: u8) -> Int {
-  if other == @piece { 0 } else { @stretch(end, other, lead) }
-}
-
-proof fn a_passage_is_two_sides(trial: Trial, passage: Passage) {
-  require if passage.before == trial.piece { passage.lead_in == 0 }
-  require if passage.after == trial.piece { passage.lead_out == 1 }
-  claim trial.net_rise(passage)
-    == passage.count * trial.side(:arrival, passage.before, passage.lead_in)
-      + passage.count * trial.side(:departure, passage.after, passage.lead_out)
-}
-
 spec fn Trial.last_rise(self, end: End, flows: [Flow], count: Int) -> Int {
   if flows.last() is some(flow) { count * @stretch(end, flow.other, flow.lead) } else { 0 }
 }
@@ -141,7 +128,6 @@ proof fn a_quote_is_the_change(links: Links, trial: Trial) {
 
   claim links.quote(trial) == links.waiting(after) - links.waiting(trial.spots)
 
-  prove links.describe(trial.piece, links.pieces, links.profile)
   prove every link: Transition {
     trial.link_rise(link) == link_waiting(after, link) - link_waiting(trial.spots, link)
   }
@@ -244,7 +230,6 @@ proof fn positions_miss_nothing(
   if from < steps.size {
     skipped = Int(steps[from].word_at(kind.end) == trial.piece)
     positions_miss_nothing(trial, pieces, kind, steps, from + 1, positions[skipped..])
-    prove steps[from..] == [steps[from]] + steps[from + 1..]
   }
 }
 

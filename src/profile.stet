@@ -37,7 +37,6 @@ pub fn Profile.of(program: Program) -> Profile {
   while not machine.has_halted {
     invariant run.is_on(machine) and run.program == program and run.layout == naive
     invariant run.progress().status is not :strayed and tally.visits == run.progress().visits
-    invariant tally.is_right()
 
     Accesses { fetch, operand } = execution.step(edit machine, proof_only(run))
     spec run = run.stepped()
@@ -51,10 +50,6 @@ pub fn Profile.of(program: Program) -> Profile {
       tally.visit(access)
     }
   }
-
-  prove Profile { transitions: tally.transitions }.has_the_waits(program, Steps {
-    count: run.steps,
-  })
 
   Profile { transitions: tally.transitions }
 }
@@ -102,13 +97,6 @@ inline fn Tally.visit(edit self, access: Access) {
   spec visit = Visit { word: access.address, work: access.work }
   proved require @is_right()
   claim @is_right() and @visits == old @visits + [visit]
-
-  prove every layout: Layout {
-    meaning.waiting(@visits + [visit], layout)
-      == meaning.waiting(@visits, layout) + meaning.wait_for(visit.word, @visits, layout)
-  } by {
-    meaning.one_more_visit(@visits, visit, layout)
-  }
 
   if @previous is some(last) { @count(last.address, access.address, last.work) }
   @previous = access

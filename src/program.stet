@@ -78,10 +78,6 @@ fn Table.check_whole(self, layout: Layout) -> Bool {
 
   base = Int(layout.addresses[@first])
   for entry in 0..@size {
-    invariant every word in Int(@first)..@first + entry {
-      layout.addresses[word] - base == word - @first
-    }
-
     word: Word = u16(@first + entry)
     if layout.addresses[word] != base + entry { return false }
   }

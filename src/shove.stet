@@ -22,96 +22,6 @@ type Shove {
   traders: [Word; drum.sectors] = [0; drum.sectors],
 }
 
-spec fn Shove.is_idle(self) -> Bool {
-  every word: Word { @distances[word] == 0 }
-}
-
-// The queue has each word that has somewhere to go, once, and they're all loose. A shove of no
-// distance has just its first word.
-spec fn Shove.has_queued(self, queued: Int, pieces: Pieces) -> Bool {
-  1 <= queued <= capacity + 1
-    and (every n in 0..queued { pieces.is_loose(@queue[n]) })
-    and (every n in 0..queued { queued == 1 or @distances[@queue[n]] > 0 })
-    and (every later in 0..queued {
-      every earlier in 0..later { @queue[earlier] != @queue[later] }
-    })
-    and every word: Word {
-      @distances[word] == 0 or any n in 0..queued { @queue[n] == word }
-    }
-}
-
-// Words have only joined the queue, or been given further to go.
-spec fn Shove.has_grown(self, queued: Int, before: Shove, queued_before: Int) -> Bool {
-  0 <= queued_before <= queued <= capacity + 1
-    and (@targets, @displaced, @traders) == (before.targets, before.displaced, before.traders)
-    and (every n in 0..queued_before { @queue[n] == before.queue[n] })
-    and (every n in queued_before..queued { before.distances[@queue[n]] == 0 })
-    and every word: Word { @distances[word] >= before.distances[word] }
-}
-
-// The layout after a word is sent to a sector. This is what one step of a shove means.
-spec fn after_sending(
-  layout: Layout,
-  is_table_word: WordFlags,
-  word: Word,
-  to: Sector,
-  track: Track,
-) -> Layout {
-  target = layout.vacancy(to) else drum.address(track, to)
-  if is_table_word[layout.occupants[target]] {
-    layout
-  } else {
-    layout.swapped(layout.addresses[word], target)
-  }
-}
-
-spec fn after_sending_all(
-  layout: Layout,
-  is_table_word: WordFlags,
-  words: [Word],
-  targets: [SmallSector],
-  track: Track,
-) -> Layout {
-  decreases words.size
-
-  if words.is_empty() or targets.is_empty() { return layout }
-  (last, to) = (words[words.size - 1], targets[targets.size - 1])
-  before = after_sending_all(
-    layout,
-    is_table_word,
-    words[..words.size - 1],
-    targets[..targets.size - 1],
-    track,
-  )
-  after_sending(before, is_table_word, last, to, track)
-}
-
-// Who is on `track` in each sector of the `planned` layout can be told without catching up. It's
-// the last word to trade its way in, or else the one in the real layout, unless that may have left.
-spec fn Shove.knows_the_track(
-  self,
-  planned: Layout,
-  layout: Layout,
-  track: Track,
-  traded: u64,
-  sent: Int,
-  queued: Int,
-) -> Bool {
-  0 <= sent <= queued <= capacity + 1 and every sector in 0..drum.sectors {
-    at = drum.address(track, sector)
-    if has_bit(traded, sector) {
-      trader = @traders[sector]
-      planned.occupants[at] == trader
-        and not planned.is_blank(trader)
-        and @distances[trader] > 0
-        and every n in sent..queued { @queue[n] != trader }
-    } else {
-      there = layout.occupants[at]
-      layout.is_blank(there) or @distances[there] > 0 or planned.occupants[at] == there
-    }
-  }
-}
-
 // Tries a shove of at most `reach` words. One that arrives at a full sector trades with the word on
 // `track`, or stays where it is if that word is in a table.
 pub inline fn Placement.try_shove(
@@ -129,13 +39,7 @@ pub inline fn Placement.try_shove(
   // Trying it on sectors alone gives the layout that making each step in the layout would.
   claim if result {
     any sent in 1..reach + 1 {
-      @layout == after_sending_all(
-        old @layout,
-        @is_table_word,
-        @shove.queue[..sent],
-        @shove.targets[..sent],
-        track,
-      )
+      @layout == @shove.plan(old @layout, @is_table_word, 0, sent, track)
     }
   }
 
@@ -153,20 +57,8 @@ pub inline fn Placement.try_shove(
     invariant 0 <= caught_up <= sent <= queued and 0 <= trades <= sent <= reach
     invariant @shove.has_queued(queued, @links.pieces) and @shove.queue[0] == first
     invariant planned.word_count == before.word_count and @layout.word_count == before.word_count
-    invariant planned == after_sending_all(
-      @layout,
-      @is_table_word,
-      @shove.queue[caught_up..sent],
-      @shove.targets[caught_up..sent],
-      track,
-    )
-    invariant planned == after_sending_all(
-      before,
-      @is_table_word,
-      @shove.queue[..sent],
-      @shove.targets[..sent],
-      track,
-    )
+    invariant planned == @shove.plan(@layout, @is_table_word, caught_up, sent, track)
+    invariant planned == @shove.plan(before, @is_table_word, 0, sent, track)
     invariant undone(@layout, @swaps) == before
     invariant agree(@spots, planned)
     invariant counts_room(@room, planned)
@@ -188,38 +80,34 @@ pub inline fn Placement.try_shove(
     prove @shove.knows_the_track(planned, @layout, track, traded, sent, queued)
     to = drum.wrap(from + shift)
     @shove.targets[sent] = u8(to)
-    prove planned == after_sending_all(
-      @layout,
-      @is_table_word,
-      @shove.queue[caught_up..sent],
-      @shove.targets[caught_up..sent],
-      track,
-    )
-    prove planned == after_sending_all(
-      before,
-      @is_table_word,
-      @shove.queue[..sent],
-      @shove.targets[..sent],
-      track,
-    )
+    prove planned == @shove.plan(@layout, @is_table_word, caught_up, sent, track)
+    prove planned == @shove.plan(before, @is_table_word, 0, sent, track)
     spec next = after_sending(planned, @is_table_word, word, to, track)
+    spec shove_before = @shove
+    spec traded_before = traded
+    spec trades_before = trades
     if @room[to] > 0 {
       @room[to] -= 1
       @room[from] += 1
       @spots[word] = u8(to)
       rise += price
     } else {
+      prove planned.vacancy(to) is none
+        and not planned.is_blank(planned.occupants[drum.address(track, to)])
+      prove ((traded >> to) % 2 == 1) == has_bit(traded, to)
+
       // The layout still knows who's there, unless this shove may have changed that.
       var other = @layout.occupants[drum.address(track, to)]
       if (traded >> to) % 2 == 1 {
         other = @shove.traders[to]
       } else if @layout.is_blank(other) or @shove.distances[other] > 0 {
         @shove.catch_up(edit @layout, edit @swaps, @is_table_word, caught_up, sent, track)
+        prove @layout == planned
         caught_up = sent
         other = @layout.occupants[drum.address(track, to)]
       }
 
-      prove other == planned.occupants[drum.address(track, to)] and not planned.is_blank(other)
+      prove other == planned.occupants[drum.address(track, to)]
       if @is_table_word[other] {
         blocked += 1
       } else {
@@ -230,6 +118,22 @@ pub inline fn Placement.try_shove(
         @shove.displaced[trades] = other
         trades += 1
       }
+    }
+
+    proof if queued > 1 {
+      the_track_stays_known(
+        shove_before,
+        @shove,
+        planned,
+        next,
+        @layout,
+        track,
+        traded_before,
+        sent,
+        queued,
+        to,
+        trades > trades_before,
+      )
     }
 
     spec planned = next
@@ -254,6 +158,10 @@ pub inline fn Placement.try_shove(
   }
 
   @shove.tidy(edit @spots, @layout, queued, trades)
+  prove if is_kept {
+    1 <= sent <= reach and @layout == @shove.plan(before, @is_table_word, 0, sent, track)
+  }
+
   is_kept
 }
 
@@ -321,20 +229,10 @@ simd fn Shove.catch_up(
   track: Track,
 ) {
   proved require from <= until <= longest_shove
-  claim layout == after_sending_all(
-    old layout,
-    is_table_word,
-    @queue[from..until],
-    @targets[from..until],
-    track,
-  )
+  claim layout == @plan(old layout, is_table_word, from, until, track)
   claim undone(layout, swaps) == undone(old layout, old swaps)
 
   for n in from..until {
-    invariant layout
-      == after_sending_all(old layout, is_table_word, @queue[from..n], @targets[from..n], track)
-    invariant undone(layout, swaps) == undone(old layout, old swaps)
-
     to = @targets[n]
     target = layout.vacancy(to) else drum.address(track, to)
     if not is_table_word[layout.occupants[target]] {

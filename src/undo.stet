@@ -19,7 +19,6 @@ pub inline fn swap_for_now(edit layout: Layout, edit swaps: Swaps, a: Address, b
   spec before = layout
   layout.swap(a, b)
   swaps.push((a, b))
-  proof occupants_decide_a_layout(layout, before.swapped(a, b))
   proof occupants_decide_a_layout(layout.swapped(a, b), before)
 }
 
@@ -32,8 +31,6 @@ pub inline fn undo_last(edit layout: Layout, edit swaps: Swaps) -> (Address, Add
   }
 
   (a, b) = try swaps.pop()
-  spec before = layout
   layout.swap(a, b)
-  proof occupants_decide_a_layout(layout, before.swapped(a, b))
   (a, b)
 }
