@@ -11,10 +11,11 @@
 5. The emulator's timings are those of turning the drum one word at a time.
 6. The report accounts for every revolution, once.
 7. The almanac tells the truth: its dates, sunrises and moon phases are those of the real sky.
+8. The annealed layout is never slower than the naive one.
 
 ## Other rules
 - The same options give the same report, apart from how long the annealing took.
-- The annealed layout is never slower than the naive one. If no stage beats that, the race is a dead heat.
+- If no stage beats the naive layout, the race is a dead heat.
 - The profile is of the same run that's raced.
 - A run's stopwatch starts when its first instruction reaches the head.
 - A wait is charged to the routine of the instruction that's being fetched or obeyed. A variable is a word that some instruction stores into.

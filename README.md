@@ -53,17 +53,26 @@ The temperature falls by a steady ratio through 40 stages, and the best layout a
 Two moves in three are turned down, so a word's move is tried on sectors alone, and tracks are chosen if it's kept. Fifty million moves take about 11 s and 1.1 MB. Two thirds of that time is in shoves. It runs on one core, since each move depends on the last.
 
 ## What's proved, and what isn't
-**Proved:**
-- No two words share a position, in any layout, even partway through a move. Loading the drum puts each word at its own position. Rewriting the addresses inside the instructions is only tested.
-- The formula for a wait gives the first moment that the sector arrives. The emulator's use of it is only tested.
-- Given a wait before a word and one after it, the annealer's shortcut gives the exact change in them when the word moves. Finding those waits, and pricing a table's, is only tested.
-- An instruction decodes to what was encoded.
-- Rounding a column of times to whole revolutions leaves each less than one out, and their sum is the rounded total. Sharing the time among the rows is only tested.
+The proofs are about runs that finish. They don't rule out a run that stops with a panic or a machine fault, and they don't say that annealing saves anything. Both of those are only tested.
 
-**Checked on every run,** which stops if one fails: both layouts print the same almanac, the running cost equals a full recalculation after each stage, that cost equals the waiting in the race, and no index leaves its table.
+**Proved:**
+- **No two words share a position,** in any layout, even partway through a move.
+- **Tables stay whole and in order** after every move, and in the layout that's raced.
+- **The running cost equals a full recalculation** after every move, whether it's kept or refused. That covers building the passages and the tables' prices from the profile. A refused move leaves the layout as it was.
+- **The annealer's copies agree with the layout** after every move: the sector of each of the program's words, and each sector's vacancies. A blank word's stale sector never affects a price.
+- **Both layouts print the same almanac.** In each, the emulator follows the program as it's written (src/meaning.stet), which covers rewriting the operands and successors. The proof shares the arithmetic, each operation's time and the splitting into lines with the emulator, so that those are right is only tested.
+- **A layout's cost is the waiting that the race shows,** and the work is the same in both. So **the annealed layout is never slower** than the naive one.
+- **Each instruction ends when it would if the drum turned one word at a time.** The time that's stamped on a printed line, which the race chart draws, is only tested.
+- **The rows by cause add up to the elapsed time, and so do the rows by routine.** None is negative. Rounding a column to whole revolutions leaves each row less than one out, and their sum is the rounded total. Which row a wait goes to, the histogram of waits and the printed text are only tested.
+- A shove that's tried on sectors alone ends in the layout that making each of its steps in the layout would give. Which words it reaches, and how far it sends them, is only tested.
+- Drawing random numbers ahead keeps the generator's order. Drawing one below a limit is only tested.
+- An instruction decodes to what was encoded.
+
+**Checked on every run,** which stops if one fails:
+- The proofs rest on these. The program never reads or writes an instruction, or obeys a number, and its tables don't overlap. In the profiled run, no index leaves its table, and no blank word is visited.
+- These repeat what's proved. Tables are whole when the drum is loaded, the running cost equals a full recalculation after each stage, that cost equals the waiting in the race, and both layouts print the same almanac.
 
 **Only tested:**
-- The running cost is right after every single move and undo, and tables stay in one piece, even on a full drum.
-- The annealer makes the same moves as a plain one that's kept in the tests, on generated programs and on a month's almanac. Four whole reports are pinned to those of the untuned program.
-- The emulator's timings match a separate machine that turns the drum one word at a time, on generated programs and on both layouts of a month's almanac.
-- Up to 55° from the equator, the sun's times are within a minute of another formula's. Nearer the poles, the sun is within 0.2° of the right altitude at the printed time. The moon's quarters are within three minutes of another series.
+- The annealer makes the same moves as a plain one that's kept in the tests, on generated programs, on made-up profiles and on a month's almanac. That covers choosing a move and the Metropolis rule, which no rule above depends on. Four whole reports are pinned to those of the untuned program.
+- The emulator's arithmetic and each operation's time match a separate machine that turns the drum one word at a time, on generated programs and on both layouts of a month's almanac.
+- The almanac itself. Up to 55° from the equator, the sun's times are within a minute of another formula's. Nearer the poles, the sun is within 0.2° of the right altitude at the printed time. The moon's quarters are within three minutes of another series.

@@ -1,5 +1,5 @@
 // What a program does as it's written, with no drum and no addresses. None of this is compiled. A
-// run in any layout is proved to follow it, so it shares only the arithmetic with the emulator.
+// run in any layout is proved to follow it, so it mustn't borrow the emulator's branches or stores.
 import ./drum
 import ./emulator { calculate, characters }
 import ./instruction { Instruction }

@@ -18,6 +18,9 @@ type WordFlags = [Bool; capacity]
 // `cost` is the word times that a run would spend waiting. `room` counts each sector's vacancies.
 // `swaps` has those that the move that's being tried has made in the layout. A blank word has no
 // links, so its spot isn't kept up.
+//
+// The claims have to hold at each method's call, so a helper that does part of a move takes just
+// the fields that it needs.
 pub type Placement {
   pub readonly layout: Layout,
   pub readonly links: Links,
