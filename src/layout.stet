@@ -2,7 +2,6 @@
 //
 // A program's words are padded with blank ones to fill the drum, so a layout is a permutation, and
 // the only way to change one is to swap the words at two addresses.
-import lemmas
 import ./drum { Address, Sector, Track, capacity }
 import ./program { Word }
 
@@ -120,8 +119,13 @@ pub proof fn occupants_decide_a_layout(a: Layout, b: Layout) {
         == is_marked(b.vacancies, 64 * track + sector)
     }
 
-    lemmas.same_bits_are_equal(a.vacancies[sector], b.vacancies[sector])
+    bits_decide_a_mask(a.vacancies[sector], b.vacancies[sector])
   }
+}
+
+proof fn bits_decide_a_mask(a: u64, b: u64) {
+  require every track in 0..64 { has_bit(a, track) == has_bit(b, track) }
+  claim a == b by bits
 }
 
 inline fn flip(edit vacancies: [u64; drum.sectors], at: Address) {
