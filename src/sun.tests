@@ -103,3 +103,16 @@ test "the same, where the times are hardest to find" {
 
   expect_true_times(1957, month, Place { latitude, longitude, zone })
 }
+
+test "the sun doesn't set on a day that it never rose" {
+  mcmurdo = Place { latitude: -77.85, longitude: 166.67, zone: 12.0 }
+  days = columns(2024, 8, mcmurdo)
+  expect days[0][4] == "00:00"
+  expect days.find_where(day => day[1] != "--:--") == days.find_where(day => day[2] != "--:--")
+}
+
+test "at a pole, the sun rises and sets once a year" {
+  pole = Place { latitude: each(90.0, -90.0), longitude: 0.0, zone: 12.0 }
+  days = List.filled_by(12, n => columns(1957, n + 1, pole)).join([])
+  for column in 0..4 { expect days.count(day => day[column] != "--:--") == 1 }
+}
