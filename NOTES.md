@@ -22,5 +22,6 @@
 - Times are by a clock that's `--zone` hours ahead of Greenwich all year, with no summer time. The zone doesn't follow from the longitude.
 - Sunrise and sunset are when the sun's center is 0.833° below the horizon, and dawn and dusk when it's 6° below.
 - A day's line has the events on either side of that day's noon, so a sunset after midnight is on the earlier day's line. One that doesn't happen is `--:--`, and the Light column tells polar day (24:00) from polar night (00:00).
+- Near a pole, the sun can rise after noon or set before it. If it crosses the horizon and goes back between a noon and a midnight, neither event is shown.
 - The moon is shown as it is at the midnight that ends the day, and its picture is mirrored south of the equator. A quarter in a day's last half minute is at 24:00.
 - The exit code is 2 for a bad option, 1 if output was lost, and 141 if its reader went away.

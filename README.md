@@ -1,6 +1,6 @@
 # drumrace
 
-On a drum computer, a word that has just passed the head costs a whole revolution of waiting. This command shows how much careful placement recovers. It builds an almanac program of 3,598 words for an imaginary 1950s machine, profiles a run, and anneals where each instruction, operand and table goes. Then it races that layout against the naive one, and reports where the revolutions went.
+On a drum computer, a word that has just passed the head costs a whole revolution of waiting. This command shows how much careful placement recovers. It builds an almanac program of 3,774 words for an imaginary 1950s machine, profiles a run, and anneals where each instruction, operand and table goes. Then it races that layout against the naive one, and reports where the revolutions went.
 
     stet build -o tmp/drumrace
     tmp/drumrace
@@ -11,16 +11,16 @@ By default it tabulates 1957 at Greenwich, and tries ten million moves, which ta
 
       Tue  1 Jan  07:26  08:06  16:02  16:42  07:56   1% (......) NEW MOON 02:14
       ...
-      1:03:13  naive     ███████████▍                            | 13 Apr
+      1:01:45  naive     ███████████▎                            | 12 Apr
                annealed  ████████████████████████████████████████| finished
       ...
       By cause                         naive  annealed  █ still spent  ░ recovered
-        working                       95,093    95,093  █████▋
-        waiting for an instruction   435,675    76,408  ████▌░░░░░░░░░░░░░░░░░░░░░
-        waiting for a constant       119,278    14,554  ▉░░░░░░░
-        waiting for a variable       189,778    44,523  ██▋░░░░░░░░░
-        waiting for a table entry      8,484     6,536  ▍
-        in all                       848,308   237,114
+        working                       91,156    91,156  █████▌
+        waiting for an instruction   434,198    77,555  ████▋░░░░░░░░░░░░░░░░░░░░░
+        waiting for a constant       107,227    13,450  ▊░░░░░░
+        waiting for a variable       198,447    42,899  ██▋░░░░░░░░░
+        waiting for a table entry      8,523     6,516  ▍
+        in all                       839,551   231,576
 
 Some waiting can't be placed away. A number that's stored and then needed again has to come round first, and a long table's entries are all over the track.
 
@@ -73,6 +73,6 @@ The proofs are about runs that finish. They don't rule out a run that stops with
 - These repeat what's proved. Tables are whole when the drum is loaded, the running cost equals a full recalculation after each stage, that cost equals the waiting in the race, and both layouts print the same almanac.
 
 **Only tested:**
-- The annealer makes the same moves as a plain one that's kept in the tests, on generated programs, on made-up profiles and on a month's almanac. That covers choosing a move and the Metropolis rule, which no rule above depends on. Four whole reports are pinned to those of the untuned program.
+- The annealer makes the same moves as a plain one that's kept in the tests, on generated programs, on made-up profiles and on a month's almanac. That covers choosing a move and the Metropolis rule, which no rule above depends on. Four whole reports are pinned to those of the untuned annealer.
 - The emulator's arithmetic and each operation's time match a separate machine that turns the drum one word at a time, on generated programs and on both layouts of a month's almanac.
-- The almanac itself. Up to 55° from the equator, the sun's times are within a minute of another formula's. Nearer the poles, the sun is within 0.2° of the right altitude at the printed time. The moon's quarters are within three minutes of another series.
+- The almanac itself. Up to 55° from the equator, the sun's times are within a minute of another formula's. Nearer the poles, the sun is within 0.05° of the right altitude at the printed time, rises and sets take turns, and the Light column agrees with them. The moon's quarters are within three minutes of another series.

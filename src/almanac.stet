@@ -27,6 +27,7 @@ pub fn build(request: Request) -> Program {
   the_moon = Moon.new(edit code, request.place, request.first_day())
 
   start = code.here()
+  the_sun.start(edit code)
   the_moon.start(edit code)
 
   code.routine_is("calendar")

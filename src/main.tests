@@ -36,10 +36,10 @@ test "the printed tables account for each revolution once" with scenarios {
   with_tool(() => {
     report = run_command("--month 2 --moves {each(0, 1, 3000)}").stdout
     (by_cause, by_routine) = (figures(report, "By cause"), figures(report, "By routine"))
-    expect by_cause.size == 5 + 1 and by_routine.size == 8 + 1
+    expect by_cause.size == 5 + 1 and by_routine.size == 9 + 1
     (naive, annealed) = by_cause[5]
-    expect annealed <= naive and by_routine[8] == (naive, annealed)
-    for rows in [by_cause[..5], by_routine[..8]] {
+    expect annealed <= naive and by_routine[9] == (naive, annealed)
+    for rows in [by_cause[..5], by_routine[..9]] {
       expect rows.sum(row => row.0) == naive and rows.sum(row => row.1) == annealed
     }
 

@@ -1,6 +1,6 @@
 // The part of the almanac program that finds dawn, sunrise, sunset and dusk.
 import time { Date }
-import ./builder { Builder, Operand }
+import ./builder { Builder, Jump, Operand }
 import ./numerics { angle, fraction, keep, sine }
 import ./orbit { Dial }
 import ./typing { Typist, print_text }
@@ -13,7 +13,7 @@ pub type Zone = F64 where -12.0 <= it <= 14.0, "must be from -12 to 14"
 pub data Place { latitude: Latitude, longitude: Longitude, zone: Zone }
 
 // An event is when the sun's center passes an altitude, in degrees.
-table Event | altitude: F64 | is_morning: Bool {
+table Event | altitude: F64 | is_rising: Bool {
   dawn      | -6.0          | true
   sunrise   | -0.833        | true
   sunset    | -0.833        | false
@@ -22,8 +22,21 @@ table Event | altitude: F64 | is_morning: Bool {
 
 pub const column_headings = "   Dawn   Rise    Set   Dusk  Light"
 
-// The dials are set for mean noon, which is `noon` days after the clocks' midnight.
-pub type Sun { latitude: F64, obliquity: F64, noon: F64, longitude: Dial, anomaly: Dial }
+// Where the sun is among the stars at some moment. If it stayed there, half the sine of its
+// altitude would be `middle`, plus `swing` times the cosine of its hour angle. Halves are used so
+// that a difference fits in a fraction. `true_noon` is the fraction of a day after mean noon.
+type Position { middle: Operand, swing: Operand, true_noon: Operand }
+
+// The dials are set for mean noon, which is `noon` days after the clocks' midnight. `last_night` is
+// the position at the midnight that starts the day.
+pub type Sun {
+  latitude: F64,
+  obliquity: F64,
+  noon: F64,
+  longitude: Dial,
+  anomaly: Dial,
+  last_night: Position,
+}
 
 pub fn Sun.new(edit code: Builder, place: Place, first_day: Date) -> Sun {
   noon = (0.5 - place.longitude / 360.0 + place.zone / 24.0).floor_mod(1.0)
@@ -34,56 +47,184 @@ pub fn Sun.new(edit code: Builder, place: Place, first_day: Date) -> Sun {
     noon,
     longitude: Dial.new(edit code, orbit.sun_longitude, start),
     anomaly: Dial.new(edit code, orbit.sun_anomaly, start),
+    last_night: Position {
+      middle: code.variable(),
+      swing: code.variable(),
+      true_noon: code.variable(),
+    },
   }
+}
+
+// This has to run before the first day.
+pub fn Sun.start(self, edit code: Builder) {
+  code.routine_is("sun's orbit")
+  @last_night.set(edit code, @position(edit code, fraction(-0.5)))
+}
+
+fn Position.set(self, edit code: Builder, other: Position) {
+  assign(edit code, @middle, other.middle)
+  assign(edit code, @swing, other.swing)
+  assign(edit code, @true_noon, other.true_noon)
+}
+
+fn assign(edit code: Builder, variable: Operand, value: Operand) {
+  code.load(value)
+  code.store(variable)
 }
 
 // Prints the day's events and the hours of daylight, and moves on to the next day.
 pub fn Sun.print_day(self, edit code: Builder, typist: Typist) {
-  hour_angles = Event.all.map(event => @print_event(edit code, typist, event))
+  code.routine_is("sun's orbit")
+  noon = @position(edit code, fraction(0.0))
+  tonight = @position(edit code, fraction(0.5))
+  hour_angles = Event.all.map(event => @print_event(edit code, typist, event, noon, tonight))
 
+  // The sun is up, or else down, all the way from noon to the event on each side.
   code.routine_is(Event.sunset.name)
   print_text(edit code, "  ")
   code.load(hour_angles[Int(Event.sunrise)])
   code.add(hour_angles[Int(Event.sunset)])
+  around_noon = keep(edit code)
+  code.load(noon.sighting(edit code, Event.sunset, fraction(1.0)).height)
+  is_dark = code.if_negative()
+  code.load(around_noon)
+  done = code.jump()
+  code.land(is_dark)
+  code.load(fraction(1.0))
+  code.subtract(around_noon)
+  code.land(done)
   typist.print_duration(edit code)
 
+  code.routine_is("sun's orbit")
+  @last_night.set(edit code, tonight)
   @longitude.advance(edit code)
   @anomaly.advance(edit code)
 }
 
-// Returns the word that holds the event's hour angle.
-fn Sun.print_event(self, edit code: Builder, typist: Typist, event: Event) -> Operand {
+// An event happens if the sun is on one side of its altitude at noon, and on the other at midnight.
+// Each midnight is worked out once, for the days on both sides of it, so risings and settings
+// always take turns. Returns the word that holds how far the event is from true noon, as a fraction
+// of a day, or a half if there's none.
+fn Sun.print_event(
+  self,
+  edit code: Builder,
+  typist: Typist,
+  event: Event,
+  noon: Position,
+  tonight: Position,
+) -> Operand {
   code.routine_is(event.name)
   print_text(edit code, "  ")
+  far = Sighting { cosine: code.variable(), height: code.variable() }
+  side = code.variable()  // -1 for the morning, and 1 for the evening
 
-  // The time depends on where the sun is at that time, so guess six o'clock and improve it twice.
-  guess = fraction(if event.is_morning { -0.25 } else { 0.25 })
-  rough = @estimate(edit code, event, guess)
-  estimate = @estimate(edit code, event, rough.time)
+  // If the sun is down at noon, it can only have set that morning, or rise that evening. Both
+  // happen near a pole, where the seasons move it further than the hours do.
+  near = noon.sighting(edit code, event, fraction(1.0))
+  is_down = code.if_negative()
+  @choose_midnight(edit code, event, tonight, event.is_rising, far, side)
+  chosen = code.jump()
+  code.land(is_down)
+  @choose_midnight(edit code, event, tonight, not event.is_rising, far, side)
+  code.land(chosen)
+  is_missing = if_on_the_same_side(edit code, near, far)
 
-  // An hour angle of exactly no turn or half a turn means that the event doesn't happen.
-  code.load(estimate.hour_angle)
-  code.mask(:constant(numerics.fraction_word(0.5) - 1))
-  is_missing = code.if_zero()
-  code.load(estimate.time)
+  // Guess from the two ends, see where the sun is by then, and guess again in the part that's left.
+  guess = cosine_between(edit code, near, far)
+  numerics.arc_cosine(edit code)
+  code.multiply(side)
+  then = @position(edit code, keep(edit code))
+  seen = then.sighting(edit code, event, guess)
+  is_further = if_on_the_same_side(edit code, near, seen)
+  far.set(edit code, near)
+  code.land(is_further)
+  _ = cosine_between(edit code, seen, far)
+  numerics.arc_cosine(edit code)
+  hour_angle = keep(edit code)
+
+  code.multiply(side)
+  code.add(then.true_noon)
   code.add(fraction(@noon))
   typist.print_time(edit code)
   done = code.jump()
   code.land(is_missing)
   print_text(edit code, "--:--")
+  assign(edit code, hour_angle, fraction(0.5))
   code.land(done)
 
-  estimate.hour_angle
+  hour_angle
 }
 
-// Both are fractions of a day. `time` is from mean noon, and `hour_angle` is from true noon.
-type Estimate { time: Operand, hour_angle: Operand }
+// Sets `far` and `side` for the midnight at one end of the day.
+fn Sun.choose_midnight(
+  self,
+  edit code: Builder,
+  event: Event,
+  tonight: Position,
+  is_morning: Bool,
+  far: Sighting,
+  side: Operand,
+) {
+  midnight = if is_morning { @last_night } else { tonight }
+  far.set(edit code, midnight.sighting(edit code, event, fraction(-1.0)))
+  assign(edit code, side, fraction(if is_morning { -1.0 } else { 1.0 }))
+}
 
-// Finds when the event would happen if the sun stayed where it is at the time `guess`.
-fn Sun.estimate(self, edit code: Builder, event: Event, guess: Operand) -> Estimate {
-  @anomaly.load_after(edit code, guess)
+// `height` is negative if the sun is below an event's altitude when its hour angle has this cosine.
+type Sighting { cosine: Operand, height: Operand }
+
+// Leaves the height in the accumulator too.
+fn Position.sighting(self, edit code: Builder, event: Event, cosine: Operand) -> Sighting {
+  code.load(cosine)
+  code.multiply(@swing)
+  code.add(@middle)
+  code.subtract(fraction(event.altitude.to_radians().sin() / 2.0))
+  Sighting { cosine, height: keep(edit code) }
+}
+
+fn Sighting.set(self, edit code: Builder, other: Sighting) {
+  assign(edit code, @cosine, other.cosine)
+  assign(edit code, @height, other.height)
+}
+
+fn if_on_the_same_side(edit code: Builder, a: Sighting, b: Sighting) -> Jump {
+  code.load(a.height)
+  code.shift_right(31)
+  sign = keep(edit code)
+  code.load(b.height)
+  code.shift_right(31)
+  code.subtract(sign)
+  code.if_zero()
+}
+
+// Loads the cosine at which a straight line between two sightings has no height, and returns the
+// word that also holds it. They have to be on opposite sides, so it's always between theirs.
+fn cosine_between(edit code: Builder, a: Sighting, b: Sighting) -> Operand {
+  code.load(a.height)
+  code.subtract(b.height)
+  drop = keep(edit code)
+  code.load(a.height)
+  code.divide(drop)
+  share = keep(edit code)
+
+  // The cosines' difference may be 2, which doesn't fit, so each is scaled by itself.
+  code.multiply(a.cosine)
+  left_behind = keep(edit code)
+  code.load(share)
+  code.multiply(b.cosine)
+  code.subtract(left_behind)
+  code.add(a.cosine)
+  keep(edit code)
+}
+
+// Finds the position at a fraction of a day after true noon, which is much as it was last night.
+fn Sun.position(self, edit code: Builder, after_noon: Operand) -> Position {
+  code.load(after_noon)
+  code.add(@last_night.true_noon)
+  days = keep(edit code)
+  @anomaly.load_after(edit code, days)
   ahead_of_mean = two_harmonics(edit code, angle(1.914602), angle(0.019993))
-  @longitude.load_after(edit code, guess)
+  @longitude.load_after(edit code, days)
   code.add(ahead_of_mean)
   longitude = keep(edit code)
 
@@ -95,10 +236,19 @@ fn Sun.estimate(self, edit code: Builder, event: Event, guess: Operand) -> Estim
   true_noon = keep(edit code)
 
   code.load(longitude)
-  hour_angle = @hour_angle(edit code, event.altitude)
-  if event.is_morning { code.negate() }
-  code.add(true_noon)
-  Estimate { time: keep(edit code), hour_angle }
+  sine(edit code)
+  code.multiply(fraction(@obliquity.sin()))
+  sine_of_declination = keep(edit code)
+
+  // The declination is small enough for this series to give its cosine.
+  code.multiply(sine_of_declination)
+  numerics.polynomial(edit code, [-5.0 / 128.0, -1.0 / 16.0, -1.0 / 8.0, -0.5, 1.0])
+  code.multiply(fraction(@latitude.cos() / 2.0))
+  swing = keep(edit code)
+
+  code.load(sine_of_declination)
+  code.multiply(fraction(@latitude.sin() / 2.0))
+  Position { middle: keep(edit code), swing, true_noon }
 }
 
 // Takes an angle x to `first` sin x + `second` sin 2x, and returns the word that also holds it.
@@ -112,44 +262,5 @@ fn two_harmonics(edit code: Builder, first: Operand, second: Operand) -> Operand
   sine(edit code)
   code.multiply(second)
   code.add(sum)
-  keep(edit code)
-}
-
-// Takes the sun's longitude to the fraction of a turn between noon and when it's at this altitude,
-// and returns the word that also holds it. That's 0 if it stays lower, and half if it stays higher.
-fn Sun.hour_angle(self, edit code: Builder, altitude: F64) -> Operand {
-  sine(edit code)
-  code.multiply(fraction(@obliquity.sin()))
-  sine_of_declination = keep(edit code)
-
-  // The declination is small enough for this series to give its cosine.
-  code.multiply(sine_of_declination)
-  numerics.polynomial(edit code, [-5.0 / 128.0, -1.0 / 16.0, -1.0 / 8.0, -0.5, 1.0])
-  code.multiply(fraction(@latitude.cos()))
-  swing = keep(edit code)
-
-  // The hour angle's cosine is the climb over the swing.
-  code.load(sine_of_declination)
-  code.multiply(fraction(-@latitude.sin()))
-  code.add(fraction(altitude.to_radians().sin()))
-  climb = keep(edit code)
-  code.add(swing)
-  stays_higher = code.if_negative()
-  code.load(climb)
-  code.subtract(swing)
-  crosses = code.if_negative()
-  code.load(fraction(0.0))
-  stayed_lower = code.jump()
-
-  code.land(stays_higher)
-  code.load(fraction(0.5))
-  stayed_higher = code.jump()
-
-  code.land(crosses)
-  code.load(climb)
-  code.divide(swing)
-  numerics.arc_cosine(edit code)
-  code.land(stayed_lower)
-  code.land(stayed_higher)
   keep(edit code)
 }

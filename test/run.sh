@@ -11,7 +11,7 @@ echo "the default run took $took s"
 grep -q '^  Tried 10,000,000 moves' annealed
 grep -q '^  Both layouts printed the same 401 lines\.$' annealed
 
-# The annealed layout reaches about 3.58 times the naive one's speed. Single moves stop short of 3.52.
+# The annealed layout reaches about 3.6 times the naive one's speed. Single moves stop short of 3.52.
 awk '/times as fast/ { ratio = $5 } END { exit !(ratio >= 3.52) }' annealed
 
 # The almanac is the same as in a run where nothing is moved.

@@ -1,5 +1,5 @@
 #!/bin/sh
-# The same options give the same report. These are the checksums of the untuned program's reports.
+# The same options give the same report. These are the checksums of the untuned annealer's reports.
 set -e
 
 check() {
@@ -10,9 +10,9 @@ check() {
   [ "$got" = "$wanted" ] || { echo "the report has changed for: $*"; exit 1; }
 }
 
-check '2339108630 33726' --full
-check '436604334 6792' --year 2100 --latitude -90 --longitude -180 --zone 14 --moves 1000000 --seed -3
-check '2571341699 6875' --year 1969 --month 7 --latitude 28.6 --longitude -80.6 --zone -4 \
+check '1785860029 33784' --full
+check '602962713 6736' --year 2100 --latitude -90 --longitude -180 --zone 14 --moves 1000000 --seed -3
+check '3104334703 6943' --year 1969 --month 7 --latitude 28.6 --longitude -80.6 --zone -4 \
   --moves 999999 --seed 7
-check '2851453254 6911' --year 2024 --latitude 69.65 --longitude 18.96 --zone 1 \
+check '720627712 6925' --year 2024 --latitude 69.65 --longitude 18.96 --zone 1 \
   --moves 50000000 --seed 42
