@@ -29,8 +29,10 @@ cmp annealed.pages unmoved.pages
 
 # Output that can't be written is reported.
 if [ -w /dev/full ]; then
-  code=0
-  "$PROGRAM" --moves 0 > /dev/full 2> errors || code=$?
-  [ "$code" -eq 1 ]
-  grep -q 'output was lost' errors
+  for arguments in '--moves 0' --help; do
+    code=0
+    "$PROGRAM" $arguments > /dev/full 2> errors || code=$?
+    [ "$code" -eq 1 ]
+    grep -q 'output was lost' errors
+  done
 fi
