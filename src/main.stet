@@ -47,8 +47,15 @@ fn run(options: Options) {
 }
 
 fn main() -> u8 {
-  options = cli.read<Options>("drumrace") catch e { return cli.report(e) }
-  run(options) catch failure {
+  {
+    options = cli.read<Options>("drumrace", prints_help: false) catch e {
+      if e.reason is not :help { return cli.report(e) }
+      for line in e.help { io.write_stdout("{line}\n") }
+      return 0
+    }
+
+    run(options)
+  } catch failure {
     return match failure {
       io.Error(e) if e.reason is :closed => 141  // The reader has left, as `head` does.
       io.Error(e) => io.report(1, "drumrace: output was lost: {e}")
