@@ -2,6 +2,7 @@
 
 ## Open questions
 - The spec doesn't say which years the almanac covers. It takes 1900 to 2100, since its orbits leave out the terms that matter over longer spans.
+- The spec doesn't say how exact the almanac has to be. It makes no allowance for the slowing of the earth's spin, so today's moon phases are about a minute late on average, and up to four. The alternative is a correction by year, which for future years would be a guess.
 
 ## Rules that must always hold
 1. Both layouts print the same almanac.

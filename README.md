@@ -75,4 +75,4 @@ The proofs are about runs that finish. They don't rule out a run that stops with
 **Only tested:**
 - The annealer makes the same moves as a plain one that's kept in the tests, on generated programs, on made-up profiles and on a month's almanac. That covers choosing a move and the Metropolis rule, which no rule above depends on. Four whole reports are pinned to those of the untuned annealer.
 - The emulator's arithmetic and each operation's time match a separate machine that turns the drum one word at a time, on generated programs and on both layouts of a month's almanac.
-- The almanac itself. Up to 55° from the equator, the sun's times are within a minute of another formula's. Nearer the poles, the sun is within 0.05° of the right altitude at the printed time, rises and sets take turns, and the Light column agrees with them. The moon's quarters are within three minutes of another series.
+- The almanac itself. Up to 55° from the equator, the sun's times are within a minute of another formula's. Nearer the poles, the sun is within 0.05° of the right altitude at the printed time, rises and sets take turns, and the Light column agrees with them. At a pole the sun climbs so slowly that a time can still be most of an hour out. The moon's quarters are within three minutes of another series. Neither allows for the slowing of the earth's spin, so by a real clock a quarter can be four minutes late.
