@@ -1,8 +1,7 @@
 # Notes
 
 ## Open questions
-- The spec doesn't say which years the almanac covers. It takes 1900 to 2100, since its orbits leave out the terms that matter over longer spans.
-- The spec doesn't say how exact the almanac has to be. It makes no allowance for the slowing of the earth's spin, so today's moon phases are about a minute late on average, and up to four. The alternative is a correction by year, which for future years would be a guess.
+None.
 
 ## Rules that must always hold
 1. Both layouts print the same almanac.
@@ -12,10 +11,16 @@
 5. The emulator's timings are those of turning the drum one word at a time.
 6. The report accounts for every revolution, once.
 7. The almanac tells the truth: its dates, sunrises and moon phases are those of the real sky.
-8. The annealed layout is never slower than the naive one.
+8. The annealed layout is never slower than the naive one. A sheet's may be.
+9. A saved sheet reads back as the very same layout, so for the same almanac it runs the same race.
+10. No sheet that's accepted puts two words in one position, breaks a table, or changes the almanac.
+11. A saved sheet's visits add up to the profile's, and its waits to exactly the race's waiting.
+12. Any sheet serves for any year, month and place, so none of those may change how the program's words are numbered.
+13. An older sheet is replaced whole, or left as it was. If a sheet is refused, nothing is saved, and nothing goes to standard output.
 
 ## Other rules
-- The same options give the same report, apart from how long the annealing took.
+- The same options give the same report, apart from how long the annealing took. Each seed keeps its layout.
+- The almanac covers 1900 to 2100, and ignores the slowing of the earth's spin. Its limits near the poles are those in README.md.
 - If no stage beats the naive layout, the race is a dead heat.
 - The profile is of the same run that's raced.
 - A run's stopwatch starts when its first instruction reaches the head.
@@ -25,4 +30,7 @@
 - A day's line has the events on either side of that day's noon, so a sunset after midnight is on the earlier day's line. One that doesn't happen is `--:--`, and the Light column tells polar day (24:00) from polar night (00:00).
 - Near a pole, the sun can rise after noon or set before it. If it crosses the horizon and goes back between a noon and a midnight, neither event is shown.
 - The moon is shown as it is at the midnight that ends the day, and its picture is mirrored south of the equator. A quarter in a day's last half minute is at 24:00.
-- The exit code is 2 for a bad option, 1 if output was lost, and 141 if its reader went away.
+- On a sheet, a wait is charged to the word that's waited for. The run's first fetch is a visit with no wait.
+- A sheet's lines are counted from 1, with blank lines and comments. A comment may hold any bytes. Outside one, a sign, a byte-order mark or a space beside the colon makes a line malformed.
+- The sheet is saved after the report is printed, so a sheet that can't be written doesn't cost the report. If output is lost before the race is run, the command stops and saves nothing. If it's lost later, the sheet is still saved.
+- The exit code is 2 for a bad option or a refused sheet, 1 if output was lost or the sheet can't be written, and 141 if the output's reader went away.
