@@ -1,5 +1,6 @@
 test "a comparison shows what's still spent and what was recovered" {
-  text = comparison("By part", ["better", "worse"], [64 * 2600, 64 * 100], [64 * 650, 64 * 300])
+  (naive, annealed) = ([64 * 2600, 64 * 100], [64 * 650, 64 * 300])
+  text = comparison("By part", ["better", "worse"], naive, annealed, :annealed)
   expect text == """
       By part                          naive  annealed  █ still spent  ░ recovered
         better                         2,600       650  ██████▌░░░░░░░░░░░░░░░░░░░
@@ -18,7 +19,7 @@ test "the histogram shows each range's share of the accesses" {
   var naive = List.filled(64, 0), annealed = List.filled(64, 0)
   naive[63] = 3
   (annealed[0], annealed[7], annealed[8]) = (1, 1, 1)
-  expect wait_histogram(naive, annealed) == """
+  expect wait_histogram(naive, annealed, :annealed) == """
       Each wait             naive                      annealed
         none                  0%                        33% ███████
         under 1/8 turn        0%                        33% ███████

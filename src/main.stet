@@ -6,7 +6,7 @@ import ./almanac { Request, greenwich }
 import ./anneal
 import ./breakdown { breakdown }
 import ./profile { Profile }
-import ./race { Race }
+import ./race { Race, Rival }
 import ./report
 import ./sun { Latitude, Longitude, Place, Zone }
 
@@ -40,7 +40,8 @@ fn run(options: Options) {
 
   io.write_stdout(report.cooling_summary(options.moves, Clock.monotonic() - start, annealed.cost))
 
-  race = Race.run(program, profile, annealed)
+  rival = Rival { origin: :annealed, layout: annealed.layout, cost: annealed.cost }
+  race = Race.run(program, profile, rival)
   io.write_stdout(report.almanac_pages(race, options.full))
   io.write_stdout(report.race_chart(race))
   io.write_stdout(breakdown(program, race))

@@ -1,5 +1,4 @@
 // Runs a program in two layouts, and accounts for each word time.
-import ./anneal { Annealed }
 import ./drum
 import ./emulator { Access, Accesses, Line, lines_in }
 import ./execution { Execution }
@@ -121,43 +120,50 @@ pub fn Account.printout(self) -> List<Text> { @lines.map(line => line.text) }
 // Returns how many lines have been printed by a time.
 pub fn Account.lines_by(self, time: Int) -> Size { @lines.count(line => line.finished <= time) }
 
-pub data Race { naive: Account, annealed: Account }
+// Where a layout came from. The report calls it by this name.
+pub type Origin = annealed | sheet
 
-fn Race.of(program: Program, profile: ProofOnly<Profile>, annealed: Layout) -> Race {
+// The layout that races the naive one, and how long it's expected to wait.
+pub data Rival { origin: Origin, layout: Layout, cost: Int }
+
+pub data Race { naive: Account, rival: Account, origin: Origin }
+
+fn Race.of(program: Program, profile: ProofOnly<Profile>, rival: Rival) -> Race {
   proved require profile.is_of(program)
 
   // Both layouts print the same almanac.
-  claim if succeeds { result.naive.printout() == result.annealed.printout() }
+  claim if succeeds { result.naive.printout() == result.rival.printout() }
 
   // Each waits for as long as the profile says, and that's all the difference between them.
   claim if succeeds {
     result.naive.waiting() == profile.cost(program.naive_layout())
-      and result.annealed.waiting() == profile.cost(annealed)
+      and result.rival.waiting() == profile.cost(rival.layout)
       and result.naive.elapsed - result.naive.waiting()
-        == result.annealed.elapsed - result.annealed.waiting()
+        == result.rival.elapsed - result.rival.waiting()
   }
 
   claim if succeeds {
-    result.naive.adds_up(program) and result.annealed.adds_up(program)
+    result.naive.adds_up(program) and result.rival.adds_up(program)
   }
 
   Race {
     naive: Account.of(program, program.naive_layout()),
-    annealed: Account.of(program, annealed),
+    rival: Account.of(program, rival.layout),
+    origin: rival.origin,
   }
 }
 
 // Runs the race. Its checks repeat what's proved of `Race.of`, which doesn't rest on them.
-pub fn Race.run(program: Program, profile: Profile, annealed: Annealed) -> Race {
-  proved require profile.is_of(program) and annealed.cost == profile.cost(annealed.layout)
+pub fn Race.run(program: Program, profile: Profile, rival: Rival) -> Race {
+  proved require profile.is_of(program) and rival.cost == profile.cost(rival.layout)
 
-  race = Race.of(program, proof_only(profile), annealed.layout)
-  if race.naive.printout() != race.annealed.printout() {
+  race = Race.of(program, proof_only(profile), rival)
+  if race.naive.printout() != race.rival.printout() {
     panic("the two layouts printed different almanacs")
   }
 
-  if race.annealed.waiting() != annealed.cost {
-    panic("the annealer's cost differs from the emulator's waiting")
+  if race.rival.waiting() != rival.cost {
+    panic("the layout's cost differs from the emulator's waiting")
   }
 
   race

@@ -1,4 +1,5 @@
 import ./almanac
+import ./anneal
 import ./builder { Builder }
 import ./samples
 import ./slow_machine
@@ -35,11 +36,9 @@ test "both sides of a real race match a drum that turns a word at a time" {
   program = almanac.build(almanac.Request { year: 1957, month: 2 })
   profile = Profile.of(program)
   annealed = anneal.anneal(program, profile, 20_000, 1, _ => {})
-  race = Race.run(program, profile, annealed)
-  for (account, layout) in [
-    (race.naive, program.naive_layout()),
-    (race.annealed, annealed.layout),
-  ] {
+  rival = Rival { origin: :annealed, layout: annealed.layout, cost: annealed.cost }
+  race = Race.run(program, profile, rival)
+  for (account, layout) in [(race.naive, program.naive_layout()), (race.rival, annealed.layout)] {
     image = program.image(layout)
     slow = slow_machine.run(image.words, image.entry)
     expect account.elapsed == slow.elapsed and account.by_wait.sum() == slow.visits.size

@@ -62,9 +62,9 @@ fn whole_revolutions(word_times: Int) -> Text { revolutions([word_times])[0].wit
 
 // A page ends with a blank line.
 pub fn almanac_pages(race: Race, shows_all: Bool) -> Text {
-  proved require race.naive.printout() == race.annealed.printout()
+  proved require race.naive.printout() == race.rival.printout()
 
-  lines = race.annealed.printout()
+  lines = race.rival.printout()
   first_page = (lines.find_where(line => line.is_empty()) else panic("a page is printed")) + 1
   shown = if shows_all { lines.size } else { first_page }
 
@@ -81,22 +81,24 @@ pub fn almanac_pages(race: Race, shows_all: Bool) -> Text {
 // Shows both lanes at each quarter of the winner's run, and again when the other finishes.
 pub fn race_chart(race: Race) -> Text {
   // The annealed layout is never slower than the naive one.
-  proved require race.annealed.elapsed <= race.naive.elapsed
+  proved require if race.origin is :annealed { race.rival.elapsed <= race.naive.elapsed }
 
-  (naive, annealed) = (race.naive, race.annealed)
-  var moments = List.filled_by(4, quarter => annealed.elapsed * (quarter + 1) / 4)
-  if naive.elapsed > annealed.elapsed { moments.push(naive.elapsed) }
+  (naive, rival) = (race.naive, race.rival)
+  (shorter, longer) = (min(naive.elapsed, rival.elapsed), max(naive.elapsed, rival.elapsed))
+  var moments = List.filled_by(4, quarter => shorter * (quarter + 1) / 4)
+  if longer > shorter { moments.push(longer) }
 
   var text = "\nTHE RACE\n"
   for moment in moments {
     text.add("  {stopwatch(moment)}  naive     {lane(naive, moment)}\n")
-    text.add("           annealed  {lane(annealed, moment)}\n\n")
+    text.add("           {race.origin.name.pad_end(10)}{lane(rival, moment)}\n\n")
   }
 
-  if naive.elapsed == annealed.elapsed { return text + "  It's a dead heat.\n" }
-  ratio = (F64(naive.elapsed) / F64(annealed.elapsed)).to_fixed(2)
-  margin = stopwatch(naive.elapsed - annealed.elapsed)
-  text + "  The annealed layout is {ratio} times as fast, and wins by {margin}.\n"
+  if longer == shorter { return text + "  It's a dead heat.\n" }
+  winner = if rival.elapsed < naive.elapsed { race.origin.name } else { "naive" }
+  ratio = (F64(longer) / F64(shorter)).to_fixed(2)
+  margin = stopwatch(longer - shorter)
+  text + "  The {winner} layout is {ratio} times as fast, and wins by {margin}.\n"
 }
 
 fn lane(account: Account, moment: Int) -> Text {

@@ -13,7 +13,7 @@ fn steady_run(elapsed: Size) -> Account {
 }
 
 fn steady_race() -> Race {
-  Race { naive: steady_run(960_000), annealed: steady_run(480_000) }
+  Race { naive: steady_run(960_000), rival: steady_run(480_000), origin: :annealed }
 }
 
 test "the race chart shows how far each side has got" {
@@ -36,6 +36,31 @@ test "the race chart shows how far each side has got" {
                annealed  ████████████████████████████████████████| finished
 
       The annealed layout is 2.00 times as fast, and wins by 0:02:00.
+
+    """
+}
+
+test "when a sheet loses, the chart follows the naive layout's quarters" {
+  race = Race { naive: steady_run(480_000), rival: steady_run(960_000), origin: :sheet }
+  expect race_chart(race) == """
+
+    THE RACE
+      0:00:30  naive     ██████████                              | 30 Mar
+               sheet     █████                                   |
+
+      0:01:00  naive     ████████████████████                    | 31 Mar
+               sheet     ██████████                              | 30 Mar
+
+      0:01:30  naive     ██████████████████████████████          | 1 Apr
+               sheet     ███████████████                         | 31 Mar
+
+      0:02:00  naive     ████████████████████████████████████████| finished
+               sheet     ████████████████████                    | 31 Mar
+
+      0:04:00  naive     ████████████████████████████████████████| finished
+               sheet     ████████████████████████████████████████| finished
+
+      The naive layout is 2.00 times as fast, and wins by 0:02:00.
 
     """
 }
