@@ -28,4 +28,11 @@ test "a year has every date once, in order" {
   }
 }
 
+// A coding sheet knows words only by their numbers.
+test "a request changes the program's numbers, and nothing else" (request: Request) {
+  (program, usual) = (build(request), build(Request { year: 1957 }))
+  expect program.numbers.size == usual.numbers.size
+  expect Program { ..program, numbers: usual.numbers } == usual
+}
+
 expect date_of("Fri") is none

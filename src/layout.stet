@@ -47,6 +47,23 @@ pub fn Layout.naive(word_count: Size) -> Layout {
   Layout { addresses: in_order, occupants: in_order, word_count, vacancies }
 }
 
+// Takes each word's address.
+pub fn Layout.with_words_at(places: [Address]) -> Layout {
+  proved require are_distinct(places)
+  claim result.word_count == places.size
+  claim every word, at in places { result.addresses[word] == at }
+
+  var layout = Layout.naive(places.size)
+  for word, at in places { layout.swap(layout.addresses[word], at) }
+  layout
+}
+
+pub spec fn are_distinct(places: [Address]) -> Bool {
+  every later in 0..places.size {
+    every earlier in 0..later { places[earlier] != places[later] }
+  }
+}
+
 pub inline fn Layout.sector_of(self, word: Word) -> Sector { drum.sector_of(@addresses[word]) }
 
 pub inline fn Layout.is_blank(self, word: Word) -> Bool { word >= @word_count }

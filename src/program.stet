@@ -65,11 +65,17 @@ pub spec fn Table.is_whole(self, layout: Layout) -> Bool {
 fn Program.has_whole_tables(self, layout: Layout) -> Bool {
   claim result == @tables_are_whole(layout)
 
+  @first_broken_table(layout) is none
+}
+
+pub fn Program.first_broken_table(self, layout: Layout) -> Table? {
+  claim (result is none) == @tables_are_whole(layout)
+
   for table in @tables {
-    if not table.check_whole(layout) { return false }
+    if not table.check_whole(layout) { return table }
   }
 
-  true
+  none
 }
 
 fn Table.check_whole(self, layout: Layout) -> Bool {

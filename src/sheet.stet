@@ -1,0 +1,98 @@
+// A coding sheet has a line such as `4 00:04 ; a comment` for each word that it places.
+import ./drum { Address, Sector, Track }
+import ./layout { Layout }
+import ./program { Program, Word }
+
+pub table Flaw     | message: Str {
+  malformed        | "expected a word's number and its track:sector"
+  no_such_word     | "the program has no such word"
+  no_such_position | "the drum has no such position"
+  repeated_word    | "that word is already listed"
+}
+
+pub data Clash { at: Address, first: Word, second: Word }
+
+// Lines are numbered from 1.
+pub type Refusal = bad_line(number: Size, flaw: Flaw) | clash(Clash) | broken_table(first: Word)
+
+pub fn Refusal.message(self) -> Text {
+  match self {
+    :bad_line(number, flaw) => "line {number}: {flaw.message}"
+    :clash(Clash { at, first, second }) => "words {first} and {second} share {position(at)}"
+    :broken_table(first) => "the table at word {first} isn't at consecutive addresses, in order"
+  }
+}
+
+pub fn position(at: Address) -> Text {
+  "{drum.track_of(at).zero_pad(2)}:{drum.sector_of(at).zero_pad(2)}"
+}
+
+// It takes bytes, since a comment needn't be UTF-8.
+pub fn read(program: Program, sheet: [u8]) -> Layout {
+  claim if succeeds { program.tables_are_whole(result) }
+
+  places = places_in(sheet, program.size())
+  if lowest_clash(places) is some(clash) { fail Refusal.clash(clash) }
+  layout = Layout.with_words_at(places)
+  if program.first_broken_table(layout) is some(table) { fail Refusal.broken_table(table.first) }
+  layout
+}
+
+// Returns each word's address, which is its naive one if it isn't listed.
+fn places_in(sheet: [u8], word_count: Size) -> List<Address> {
+  var places: List<Address> = List.filled_by(word_count, word => u16(word))
+  var is_listed = List.filled(word_count, false)
+  for n, line in sheet.split('\n') {
+    fields = fields_of(line)
+    if fields.is_empty() { continue }
+
+    entry = entry_in(fields) else fail Refusal.bad_line(n + 1, :malformed)
+    if entry.word >= word_count { fail Refusal.bad_line(n + 1, :no_such_word) }
+    at = entry.address() else fail Refusal.bad_line(n + 1, :no_such_position)
+    if is_listed[entry.word] { fail Refusal.bad_line(n + 1, :repeated_word) }
+    places[entry.word] = at
+    is_listed[entry.word] = true
+  }
+
+  places
+}
+
+const blanks = ascii_set(" \t")
+
+// Returns a line without its CR, its comment and the blanks at each end.
+fn fields_of(line: [u8]) -> [u8] {
+  (before_comment, _) = (line.strip_suffix("\r") else line).cut(';')
+  before_comment.trim_chars(blanks)
+}
+
+// A line's numbers, which may be out of range.
+data Entry { word: Int, track: Int, sector: Int }
+
+fn Entry.address(self) -> Address? { drum.address(try Track.of(@track), try Sector.of(@sector)) }
+
+fn entry_in(fields: [u8]) -> Entry? {
+  gap = try fields.find_in(blanks)
+  (track, sector) = fields[gap..].trim_chars(blanks).cut(':')
+  Entry {
+    word: try fields[..gap].parse_digits(10),
+    track: try track.parse_digits(10),
+    sector: try (try sector).parse_digits(10),
+  }
+}
+
+// Returns the lowest address that words share, and the two lowest words that are there.
+fn lowest_clash(places: [Address]) -> Clash? {
+  claim (result is none) == layout.are_distinct(places)
+
+  var holders = List<Word?>.filled(drum.capacity, none), lowest: Clash? = none
+  for word, at in places {
+    match holders[at] {
+      none => holders[at] = u16(word)
+      some(first) => if lowest is not some(known) or at < known.at {
+        lowest = Clash { at, first, second: u16(word) }
+      }
+    }
+  }
+
+  lowest
+}
