@@ -1,13 +1,17 @@
 // Races a program for a drum computer against itself, before and after its words are well placed.
 import cli
 import io
+import system
 import time { Month }
 import ./almanac { Request, greenwich }
 import ./anneal
 import ./breakdown { breakdown }
+import ./layout { Layout }
 import ./profile { Profile }
+import ./program { Program }
 import ./race { Race, Rival }
 import ./report
+import ./sheet
 import ./sun { Latitude, Longitude, Place, Zone }
 
 // Anneals an almanac program's layout on an imaginary drum computer, and races the naive layout.
@@ -17,34 +21,75 @@ data Options {
   latitude: Latitude = greenwich.latitude,  // degrees north
   longitude: Longitude = greenwich.longitude,  // degrees east
   zone: Zone = greenwich.zone,  // hours that the clocks are ahead of Greenwich
-  moves: Size = 10_000_000,  // how many moves the annealer tries
-  seed: Int = 1,  // for the annealer's random choices
+  moves: Size?,  // how many moves the annealer tries, 10000000 by default
+  seed: Int?,  // for the annealer's random choices (1 by default)
   full: Bool,  // show the whole almanac, and not just its first page
+  race: cli.File?,  // race this coding sheet's layout, with no annealing
 }
+  where race is none or moves is none, "--moves can't be given with --race",
+    race is none or seed is none, "--seed can't be given with --race"
 
 Options is cli.Cli
+
+// These aren't defaults in Options, since --race has to know whether they were given.
+const default_moves = 10_000_000
+const default_seed = 1
+
+type SheetError = unreadable(io.Error) | refused(file: Text, sheet.Refusal)
 
 fn run(options: Options) {
   place = Place { latitude: options.latitude, longitude: options.longitude, zone: options.zone }
   request = Request { year: options.year, month: options.month, place }
   program = almanac.build(request)
+  given: Layout? = if options.race is some(file) {
+    load_sheet(program, file.path(), file.text())
+  } else {
+    none
+  }
+
   profile = Profile.of(program)
   io.write_stdout(report.introduction(request, program, profile))
 
-  naive_cost = profile.waiting(program.naive_layout())
-  io.write_stdout(report.cooling_heading(naive_cost))
-  start = Clock.monotonic()
-  annealed = anneal.anneal(program, profile, options.moves, options.seed, stage => {
-    io.write_stdout(report.cooling_stage(stage, naive_cost))
-  })
+  rival = match given {
+    some(layout) => Rival { origin: :sheet, layout, cost: profile.waiting(layout) }
+    none => anneal_and_report(
+      program,
+      profile,
+      options.moves else default_moves,
+      options.seed else default_seed,
+    )
+  }
 
-  io.write_stdout(report.cooling_summary(options.moves, Clock.monotonic() - start, annealed.cost))
-
-  rival = Rival { origin: :annealed, layout: annealed.layout, cost: annealed.cost }
   race = Race.run(program, profile, rival)
   io.write_stdout(report.almanac_pages(race, options.full))
   io.write_stdout(report.race_chart(race))
   io.write_stdout(breakdown(program, race))
+}
+
+// Prints the ANNEALING section as it goes.
+fn anneal_and_report(program: Program, profile: Profile, moves: Size, seed: Int) -> Rival {
+  naive_cost = profile.waiting(program.naive_layout())
+  io.write_stdout(report.cooling_heading(naive_cost))
+  start = Clock.monotonic()
+  annealed = anneal.anneal(program, profile, moves, seed, stage => {
+    io.write_stdout(report.cooling_stage(stage, naive_cost))
+  })
+
+  io.write_stdout(report.cooling_summary(moves, Clock.monotonic() - start, annealed.cost))
+  Rival { origin: :annealed, layout: annealed.layout, cost: annealed.cost }
+}
+
+fn load_sheet(program: Program, path: Path, name: Str) -> Layout {
+  contents = io.read(path) catch e { fail SheetError.unreadable(e) }
+  sheet.read(program, contents) catch refusal { fail SheetError.refused(name, refusal) }
+}
+
+fn report_sheet_error(error: SheetError) -> u8 {
+  match error {
+    :unreadable(e) => io.report(2, "drumrace: can't read the sheet {e}")
+    :refused(file, refusal) =>
+      io.report(2, "drumrace: {file}: {system.unquoted_line(refusal.message())}")
+  }
 }
 
 fn main() -> u8 {
@@ -60,6 +105,7 @@ fn main() -> u8 {
     return match failure {
       io.Error(e) if e.reason is :closed => 141  // The reader has left, as `head` does.
       io.Error(e) => io.report(1, "drumrace: output was lost: {e}")
+      SheetError(e) => report_sheet_error(e)
       else => panic("the almanac program has a bug: {failure}")
     }
   }

@@ -1,5 +1,6 @@
 // These tests run the real main on a simulated machine.
-import server/scenarios { CommandResult, run_command, start_command }
+import server/scenarios { CommandResult, run_command, start_command, write_file }
+import ./sheet_reports
 
 fn with_tool(scene: fn()) { scenarios.run(main, autostart: false, scene) }
 
@@ -85,5 +86,57 @@ test "a reader that goes away ends the command quietly" with scenarios {
     process = start_command("--month 2 --moves 0")
     process.close_output()
     expect process.wait_for_exit(1m) == 141
+  })
+}
+
+test "a sheet is raced as it stands, and may lose" with scenarios {
+  with_tool(() => {
+    write_file(
+      "my.sheet",
+      "3708 60:62\n3709 60:63\n3710 61:00\n3711 61:01\n3 62:02\n5 62:04\n7 62:06\n9 62:08\n"
+        + "12 62:11\n14 62:13\n2554 63:20\n2550 63:21\n2556 63:19\n",
+    )
+
+    expect run_command("--month 2 --race my.sheet")
+      == CommandResult { stdout: sheet_reports.losing }
+  })
+}
+
+test "a sheet is refused for the first of its faults" with scenarios {
+  with_tool(() => {
+    broken = "the table at word 3708 isn't at consecutive addresses, in order"
+    for (contents, message) in [
+      ("9 00:20\n4 00:05\n3709 60:00\n", "words 4 and 5 share 00:05"),
+      ("3713 60:01\n3709 57:62\n3710 57:61\n", broken),
+      ("0 60:00\n1 60:01\n3708 63:62\n3709 63:63\n3710 00:00\n3711 00:01\n", broken),
+      (
+        "4 00:05\n; the last word is 3773\n3774 60:00\n5 60:64\n",
+        "line 3: the program has no such word",
+      ),
+    ] {
+      write_file("my.sheet", contents)
+      expect run_command("--month 2 --race my.sheet")
+        == CommandResult { exit_code: 2, stderr: "drumrace: my.sheet: {message}\n" }
+    }
+  })
+}
+
+test "a sheet that can't be read is named" with scenarios {
+  with_tool(() => {
+    expect run_command("--race lost.sheet") == CommandResult {
+      exit_code: 2,
+      stderr: "drumrace: can't read the sheet \"lost.sheet\": no such file or folder\n",
+    }
+  })
+}
+
+test "the annealer's options can't go with a sheet, even at their defaults" with scenarios {
+  with_tool(() => {
+    write_file("my.sheet", "")
+    (option, value) = each(("--seed", 1), ("--moves", 10_000_000), ("--moves", 0))
+    expect run_command("--month 2 --race my.sheet {option} {value}") == CommandResult {
+      exit_code: 2,
+      stderr: "drumrace: {option} can't be given with --race (see --help)\n",
+    }
   })
 }
