@@ -14,6 +14,8 @@ import ./report
 import ./sheet
 import ./sun { Latitude, Longitude, Place, Zone }
 
+type WordCount = Int where it >= 1
+
 // Anneals an almanac program's layout on an imaginary drum computer, and races the naive layout.
 data Options {
   year: almanac.Year = 1957,  // the year to tabulate
@@ -25,6 +27,7 @@ data Options {
   seed: Int?,  // for the annealer's random choices (1 by default)
   full: Bool,  // show the whole almanac, and not just its first page
   race: cli.File?,  // race this coding sheet's layout, with no annealing
+  worst: WordCount?,  // list this many of the words that were most waited for
 }
   where race is none or moves is none, "--moves can't be given with --race",
     race is none or seed is none, "--seed can't be given with --race"
@@ -64,6 +67,9 @@ fn run(options: Options) {
   io.write_stdout(report.almanac_pages(race, options.full))
   io.write_stdout(report.race_chart(race))
   io.write_stdout(breakdown(program, race))
+  if options.worst is some(count) {
+    io.write_stdout(report.costliest_waits(program, profile, rival.layout, race, count))
+  }
 }
 
 // Prints the ANNEALING section as it goes.

@@ -74,6 +74,7 @@ test "a number that's out of range is refused" with scenarios {
       "--month 0",
       "--month 13",
       "--moves -1",
+      "--worst 0",
     ] {
       result = run_command(arguments)
       expect result.exit_code == 2 and result.stdout == ""
@@ -138,5 +139,29 @@ test "the annealer's options can't go with a sheet, even at their defaults" with
       exit_code: 2,
       stderr: "drumrace: {option} can't be given with --race (see --help)\n",
     }
+  })
+}
+
+test "a sheet that moves nothing ties, and shows the naive layout's costliest waits"
+    with scenarios {
+  with_tool(() => {
+    write_file("my.sheet", "; nothing is moved\n\n")
+    expect run_command("--month 2 --race my.sheet --worst 11")
+      == CommandResult { stdout: sheet_reports.dead_heat }
+  })
+}
+
+test "a sheet that's written by hand can win" with scenarios {
+  with_tool(() => {
+    write_file(
+      "my.sheet",
+      "; two constants, each just after its instruction\r\n2278 60:8\r\n"
+        + "\t2276\t060:03 ; was 35:36\r\n\r\n; two words trade places\r\n"
+        + "  14 00:07 ;    143     4749  halt\r\n7 0:14\r\n2279 60:12\r\n5 61:00\r\n3165 62:50",
+    )
+
+    launch = "--year 1969 --month 7 --latitude 28.6 --longitude -80.6 --zone -4"
+    expect run_command("{launch} --race my.sheet --worst 3")
+      == CommandResult { stdout: sheet_reports.winning }
   })
 }

@@ -155,7 +155,14 @@ pub fn Profile.stays_below(self, word_count: Size) -> Bool {
 pub fn Profile.waiting(self, layout: Layout) -> Int {
   claim result == @cost(layout)
 
-  @transitions.sum(step => {
-    Int(step.count) * drum.wait(layout.sector_of(step.from) + step.gap, layout.sector_of(step.to))
-  })
+  @transitions.sum(step => step.time_waited(layout))
 }
+
+pub inline fn Transition.time_waited(self, layout: Layout) -> Int {
+  claim result == @waiting(layout)
+
+  Int(@count) * drum.wait(layout.sector_of(@from) + @gap, layout.sector_of(@to))
+}
+
+// Each visit but the first ends a transition.
+pub fn Profile.visits(self) -> Int { 1 + @transitions.sum(step => Int(step.count)) }

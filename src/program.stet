@@ -47,6 +47,11 @@ fn is_movable(written: Instruction, code_size: Size, number_count: Size) -> Bool
 
 pub fn Program.size(self) -> Size { @code.size + @numbers.size }
 
+// A variable is a word that some instruction stores into.
+pub fn Program.is_variable(self, word: Word) -> Bool {
+  @code.any(order => order.instruction.op is :store and order.instruction.operand == word)
+}
+
 pub fn Program.naive_layout(self) -> Layout { Layout.naive(@size()) }
 
 // Each entry of a table is as far from its first as it was written.

@@ -3,6 +3,8 @@ import ./almanac { Request }
 import ./anneal { Stage }
 import ./chart { bar, percent, stopwatch }
 import ./drum
+import ./layout { Layout }
+import ./listing
 import ./profile { Profile }
 import ./program { Program }
 import ./race { Account, Race, revolutions }
@@ -17,7 +19,7 @@ pub fn introduction(request: Request, program: Program, profile: Profile) -> Tex
   revolution = drum.word_time * drum.sectors
   words = program.size().with_noun("word")
   instructions = program.code.size.with_noun("instruction")
-  accesses = (1 + profile.transitions.sum(step => Int(step.count))).with_commas()
+  accesses = profile.visits().with_commas()
   steps = profile.transitions.size.with_commas()
   """
     THE MERIDIAN DRUM COMPUTER
@@ -110,4 +112,20 @@ fn lane(account: Account, moment: Int) -> Text {
   }
 
   "{bar(printed.size, account.lines.size, bar_width)}| {position}".trim_end()
+}
+
+pub fn costliest_waits(
+  program: Program,
+  profile: Profile,
+  layout: Layout,
+  race: Race,
+  count: Int,
+) -> Text {
+  var text = "\nTHE COSTLIEST WAITS\n  {listing.column_headings}\n"
+  for usage in listing.costliest(listing.usages(program, profile, layout), count) {
+    text.add("  {listing.line(program, layout, usage)}\n")
+  }
+
+  (naive, rival) = (race.naive.waiting().with_commas(), race.rival.waiting().with_commas())
+  text + "  Word times spent waiting: naive {naive}, {race.origin.name} {rival}.\n"
 }

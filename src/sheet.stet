@@ -27,6 +27,10 @@ pub fn position(at: Address) -> Text {
   "{drum.track_of(at).zero_pad(2)}:{drum.sector_of(at).zero_pad(2)}"
 }
 
+pub fn line(word: Word, at: Address, comment: Str) -> Text {
+  "{"{word}".pad_start(4)} {position(at)} ;{comment}"
+}
+
 // It takes bytes, since a comment needn't be UTF-8.
 pub fn read(program: Program, sheet: [u8]) -> Layout {
   claim if succeeds { program.tables_are_whole(result) }
