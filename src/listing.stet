@@ -31,6 +31,12 @@ pub fn costliest(words: [Usage], count: Int) -> List<Usage> {
   waited_for.sorted_by(usage => (-usage.waited, usage.word)).first_items(count)
 }
 
+pub fn whole_sheet(program: Program, profile: Profile, layout: Layout) -> Text {
+  var text = ""
+  for usage in usages(program, profile, layout) { text.add("{line(program, layout, usage)}\n") }
+  text
+}
+
 pub const column_headings = "word place   visits   waited  contents"
 
 pub fn line(program: Program, layout: Layout, usage: Usage) -> Text {

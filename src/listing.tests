@@ -1,4 +1,5 @@
 import ./almanac
+import ./anneal
 import ./builder { Builder }
 import ./samples
 
@@ -69,4 +70,13 @@ test "the costliest come first, then the lowest, and those that cost nothing nev
   words = List.filled_by(5, n => Usage { word: u16(n), visits: n + 1, waited: waits[n] })
   expect costliest(words, 2).map(usage => usage.word) == [2, 0]
   expect costliest(words, each(4, 5, Int.max_value())).map(usage => usage.word) == [2, 0, 3, 4]
+}
+
+test "an annealed layout reads back from its sheet" (seed: Int) {
+  program = samples.tangle(seed)
+  profile = Profile.of(program)
+  layout = anneal.anneal(program, profile, 400, seed, _ => {}).layout
+  read_back = sheet.read(program, whole_sheet(program, profile, layout))
+  expect read_back.addresses[..program.size()] == layout.addresses[..program.size()]
+  expect program.image(read_back) == program.image(layout)
 }

@@ -13,6 +13,7 @@ import ./race { Race, Rival }
 import ./report
 import ./sheet
 import ./sun { Latitude, Longitude, Place, Zone }
+import ./listing
 
 type WordCount = Int where it >= 1
 
@@ -26,6 +27,7 @@ data Options {
   moves: Size?,  // how many moves the annealer tries, 10000000 by default
   seed: Int?,  // for the annealer's random choices (1 by default)
   full: Bool,  // show the whole almanac, and not just its first page
+  save: cli.File?,  // write the layout that raced the naive one to this coding sheet
   race: cli.File?,  // race this coding sheet's layout, with no annealing
   worst: WordCount?,  // list this many of the words that were most waited for
 }
@@ -38,7 +40,7 @@ Options is cli.Cli
 const default_moves = 10_000_000
 const default_seed = 1
 
-type SheetError = unreadable(io.Error) | refused(file: Text, sheet.Refusal)
+type SheetError = unreadable(io.Error) | refused(file: Text, sheet.Refusal) | unwritable(io.Error)
 
 fn run(options: Options) {
   place = Place { latitude: options.latitude, longitude: options.longitude, zone: options.zone }
@@ -64,12 +66,20 @@ fn run(options: Options) {
   }
 
   race = Race.run(program, profile, rival)
-  io.write_stdout(report.almanac_pages(race, options.full))
-  io.write_stdout(report.race_chart(race))
-  io.write_stdout(breakdown(program, race))
+  var results =
+    report.almanac_pages(race, options.full) + report.race_chart(race) + breakdown(program, race)
   if options.worst is some(count) {
-    io.write_stdout(report.costliest_waits(program, profile, rival.layout, race, count))
+    results.add(report.costliest_waits(program, profile, rival.layout, race, count))
   }
+
+  // The layout is worth saving even if the results have no reader.
+  var lost_output: io.Error? = none
+  io.write_stdout(results) catch e { lost_output = e }
+  if options.save is some(file) {
+    save_sheet(file.path(), listing.whole_sheet(program, profile, rival.layout))
+  }
+
+  if lost_output is some(e) { fail e }
 }
 
 // Prints the ANNEALING section as it goes.
@@ -90,9 +100,14 @@ fn load_sheet(program: Program, path: Path, name: Str) -> Layout {
   sheet.read(program, contents) catch refusal { fail SheetError.refused(name, refusal) }
 }
 
+fn save_sheet(path: Path, contents: Str) {
+  io.save_or_print(path, add => add(contents)) catch e { fail SheetError.unwritable(e) }
+}
+
 fn report_sheet_error(error: SheetError) -> u8 {
   match error {
     :unreadable(e) => io.report(2, "drumrace: can't read the sheet {e}")
+    :unwritable(e) => io.report(1, "drumrace: can't write the sheet {e}")
     :refused(file, refusal) =>
       io.report(2, "drumrace: {file}: {system.unquoted_line(refusal.message())}")
   }

@@ -1,5 +1,5 @@
 // These tests run the real main on a simulated machine.
-import server/scenarios { CommandResult, run_command, start_command, write_file }
+import server/scenarios { CommandResult, read_file, run_command, start_command, write_file }
 import ./sheet_reports
 
 fn with_tool(scene: fn()) { scenarios.run(main, autostart: false, scene) }
@@ -163,5 +163,56 @@ test "a sheet that's written by hand can win" with scenarios {
     launch = "--year 1969 --month 7 --latitude 28.6 --longitude -80.6 --zone -4"
     expect run_command("{launch} --race my.sheet --worst 3")
       == CommandResult { stdout: sheet_reports.winning }
+  })
+}
+
+test "a sheet can be saved over the one that was raced" with scenarios {
+  with_tool(() => {
+    write_file("my.sheet", "5 61:5")
+    expect run_command("--month 2 --race my.sheet --save my.sheet").exit_code == 0
+    saved = read_file("my.sheet") else panic("it was saved")
+    lines = saved.lines()
+    expect lines.size == 3774 and lines.count(line => line.ends_with(" start")) == 1
+    expect lines[4] == "   4 00:04 ;    143     8866  load 33:02+i next 61:05 (printing times)"
+    expect lines[2554] == "2554 39:58 ;    896    27392  variable 0"
+  })
+}
+
+test "a refused sheet saves nothing" with scenarios {
+  with_tool(() => {
+    write_file("my.sheet", "4 0:5")
+    expect run_command("--race my.sheet --save {each("my", "new")}.sheet").exit_code == 2
+    expect read_file("my.sheet") == "4 0:5" and read_file("new.sheet") is none
+  })
+}
+
+test "a sheet that can't be written is reported, after the race" with scenarios {
+  with_tool(() => {
+    write_file("my.sheet", "")
+    expect run_command("--month 2 --race my.sheet --worst 11 --save lost/a") == CommandResult {
+      exit_code: 1,
+      stdout: sheet_reports.dead_heat,
+      stderr: "drumrace: can't write the sheet \"lost/a\": no such file or folder\n",
+    }
+  })
+}
+
+test "an older sheet is replaced whole, or left as it was" with scenarios {
+  set_time_limit(120s)
+  with_tool(() => {
+    write_file("my.sheet", "5 61:5")
+    scenarios.check_all_or_nothing("--month 2 --race my.sheet --save my.sheet")
+  })
+}
+
+test "two runs can save to one file at once" with scenarios {
+  set_time_limit(120s)
+  with_tool(() => {
+    write_file("a.sheet", "5 61:5")
+    write_file("b.sheet", "5 62:9")
+    scenarios.check_concurrent(
+      "--month 2 --race a.sheet --save my.sheet",
+      "--month 2 --race b.sheet --save my.sheet",
+    )
   })
 }
