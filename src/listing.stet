@@ -32,14 +32,34 @@ pub fn costliest(words: [Usage], count: Int) -> List<Usage> {
 }
 
 pub fn whole_sheet(program: Program, profile: Profile, layout: Layout) -> Text {
+  claim sheet.records(result, layout, program.size())
+
   var text = ""
-  for usage in usages(program, profile, layout) { text.add("{line(program, layout, usage)}\n") }
+  for n, usage in usages(program, profile, layout) {
+    invariant sheet.records(text, layout, n)
+
+    added = line(program, layout, usage)
+    proof sheet.one_more_line(text, added, layout, usage.word)
+    text.add("{added}\n")
+  }
+
   text
+}
+
+pub proof fn a_saved_sheet_reads_back(program: Program, profile: Profile, layout: Layout) {
+  require program.tables_are_whole(layout) and profile.stays_below(program.size())
+  claim if whole_sheet(program, profile, layout) returns saved {
+    sheet.read(program, saved) returns again
+      and (every word in 0..program.size() { again.addresses[word] == layout.addresses[word] })
+      and profile.cost(again) == profile.cost(layout)
+  }
 }
 
 pub const column_headings = "word place   visits   waited  contents"
 
 pub fn line(program: Program, layout: Layout, usage: Usage) -> Text {
+  claim sheet.is_line_for(result, usage.word, layout.addresses[usage.word]) and not result.has('\n')
+
   figures = "{usage.visits}".pad_start(7) + "{usage.waited}".pad_start(9)
   contents = if usage.word < program.code.size {
     instruction_text(program, layout, usage.word)

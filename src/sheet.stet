@@ -1,4 +1,6 @@
 // A coding sheet has a line such as `4 00:04 ; a comment` for each word that it places.
+part sheet_proof
+
 import ./drum { Address, Sector, Track }
 import ./layout { Layout }
 import ./program { Program, Word }
@@ -28,12 +30,24 @@ pub fn position(at: Address) -> Text {
 }
 
 pub fn line(word: Word, at: Address, comment: Str) -> Text {
+  require not comment.has('\n')
+  claim is_line_for(result, word, at) and not result.has('\n')
+
+  proof numbers_read_back(word, at)
   "{"{word}".pad_start(4)} {position(at)} ;{comment}"
 }
 
 // It takes bytes, since a comment needn't be UTF-8.
 pub fn read(program: Program, sheet: [u8]) -> Layout {
   claim if succeeds { program.tables_are_whole(result) }
+
+  // A saved sheet is never refused, and puts each word back where it was.
+  claim every saved: Layout {
+    if records(sheet, saved, program.size()) and program.tables_are_whole(saved) {
+      succeeds
+        and every word in 0..program.size() { result.addresses[word] == saved.addresses[word] }
+    }
+  }
 
   places = places_in(sheet, program.size())
   if lowest_clash(places) is some(clash) { fail Refusal.clash(clash) }
@@ -44,9 +58,25 @@ pub fn read(program: Program, sheet: [u8]) -> Layout {
 
 // Returns each word's address, which is its naive one if it isn't listed.
 fn places_in(sheet: [u8], word_count: Size) -> List<Address> {
+  claim if succeeds { result.size == word_count }
+  claim every saved: Layout {
+    if records(sheet, saved, word_count) {
+      succeeds and every word, at in result { at == saved.addresses[word] }
+    }
+  }
+
   var places: List<Address> = List.filled_by(word_count, word => u16(word))
   var is_listed = List.filled(word_count, false)
   for n, line in sheet.split('\n') {
+    invariant places.size == word_count and is_listed.size == word_count
+    invariant every saved: Layout {
+      if records(sheet, saved, word_count) {
+        every word in 0..word_count {
+          if word < n { places[word] == saved.addresses[word] } else { not is_listed[word] }
+        }
+      }
+    }
+
     fields = fields_of(line)
     if fields.is_empty() { continue }
 
@@ -65,6 +95,13 @@ const blanks = ascii_set(" \t")
 
 // Returns a line without its CR, its comment and the blanks at each end.
 fn fields_of(line: [u8]) -> [u8] {
+  claim result.size <= line.size
+  claim every word: Word {
+    every at: Address {
+      if is_line_for(line, word, at) { result == fields_for(word, at) }
+    }
+  }
+
   (before_comment, _) = (line.strip_suffix("\r") else line).cut(';')
   before_comment.trim_chars(blanks)
 }
@@ -75,6 +112,17 @@ data Entry { word: Int, track: Int, sector: Int }
 fn Entry.address(self) -> Address? { drum.address(try Track.of(@track), try Sector.of(@sector)) }
 
 fn entry_in(fields: [u8]) -> Entry? {
+  claim every word: Word {
+    every at: Address {
+      if fields == fields_for(word, at) {
+        result == Entry { word, track: at / 64, sector: at % 64 }
+      }
+    }
+  } by {
+    fields_come_apart(word, at)
+    numbers_read_back(word, at)
+  }
+
   gap = try fields.find_in(blanks)
   (track, sector) = fields[gap..].trim_chars(blanks).cut(':')
   Entry {
