@@ -43,6 +43,15 @@ const default_seed = 1
 type SheetError = unreadable(io.Error) | refused(file: Text, sheet.Refusal) | unwritable(io.Error)
 
 fn run(options: Options) {
+  // Nothing is printed or saved until a given sheet has been accepted.
+  claim before io.write_stdout(_) { options.race is none or load_sheet returned _ }
+  claim before save_sheet(_, _) { options.race is none or load_sheet returned _ }
+
+  // A saved sheet's waits are those of the race.
+  claim before listing.whole_sheet(_, counted, saved) {
+    last Race.run returned raced and raced.rival.waiting() == counted.cost(saved)
+  }
+
   place = Place { latitude: options.latitude, longitude: options.longitude, zone: options.zone }
   request = Request { year: options.year, month: options.month, place }
   program = almanac.build(request)

@@ -41,6 +41,11 @@ pub fn line(word: Word, at: Address, comment: Str) -> Text {
 pub fn read(program: Program, sheet: [u8]) -> Layout {
   claim if succeeds { program.tables_are_whole(result) }
 
+  // No word is moved aside to make room for another.
+  claim if succeeds {
+    every word, at in places_in(sheet, program.size()) { result.addresses[word] == at }
+  }
+
   // A saved sheet is never refused, and puts each word back where it was.
   claim every saved: Layout {
     if records(sheet, saved, program.size()) and program.tables_are_whole(saved) {
