@@ -24,6 +24,27 @@ By default it tabulates 1957 at Greenwich, and tries ten million moves, which ta
 
 Some waiting can't be placed away. A number that's stored and then needed again has to come round first, and a long table's entries are all over the track.
 
+## Coding sheets
+    tmp/drumrace --save my.sheet
+    tmp/drumrace --race my.sheet --year 1969 --worst 10
+
+`--save FILE` writes the layout that raced the naive one, with a line for each word. An older sheet is replaced whole, or left as it was.
+
+       4 00:04 ;    143     8866  load 33:02+i next 00:05 (printing times)
+    2554 39:58 ;    896    27392  variable 0
+
+That's the word's number, which is its naive address, then its track and sector, this run's visits to it, the word times spent waiting for it, and its contents before the run. `+i` marks an indexed operand, and `start` the run's first instruction. `table 3708[2] 77` is the third entry of the table that begins at word 3708.
+
+`--worst N` ends the report with the lines of the N words that were most waited for, and both layouts' total waiting. It leaves out words that cost none.
+
+`--race FILE` races a sheet's layout as it stands, so it takes no `--moves` or `--seed`, and it may lose. Any sheet serves for any year, month and place, and `--save` may name the same file. Only each line's number and `track:sector` are read, in decimal, with spaces or tabs between them. Blank lines and anything from `;` on are ignored, and lines can come in any order and end in CRLF. An unlisted word stays at its naive address, so a few lines make a sheet.
+
+A sheet is refused, with exit code 2, for the first of these:
+1. It can't be read.
+2. A line is malformed, has a word or position that doesn't exist, or repeats a word.
+3. Words share a position, whether they're listed or not.
+4. A table isn't at consecutive addresses, in order. It may run on to the next track, but not from 63:63 to 00:00.
+
 ## The machine
 The Meridian's drum has 64 tracks of 64 words, with a head for each track. A word passes in 250 µs, which is one *word time*, so a revolution takes 16 ms. Words have 32 bits, and arithmetic wraps.
 
@@ -64,15 +85,21 @@ The proofs are about runs that finish. They don't rule out a run that stops with
 - **A layout's cost is the waiting that the race shows,** and the work is the same in both. So **the annealed layout is never slower** than the naive one.
 - **Each instruction ends when it would if the drum turned one word at a time.** The time that's stamped on a printed line, which the race chart draws, is only tested.
 - **The rows by cause add up to the elapsed time, and so do the rows by routine.** None is negative. Rounding a column to whole revolutions leaves each row less than one out, and their sum is the rounded total. Which row a wait goes to, the histogram of waits and the printed text are only tested.
+- **An accepted sheet is a sound layout.** Each word is at the address that was read for it, no two share a position, and its tables are whole. It prints the same almanac, and its cost is the race's waiting, as above. A sheet that isn't accepted prints no report and saves nothing. Reading lines that are written by hand, and which fault a refusal names, are only tested.
+- **A saved sheet reads back.** Its text is accepted for the same almanac, with each word where it was and the same total waiting. Writing and reading the file, and that the rest of the report is the same, are only tested.
+- **The words' visits add up to the profile's, and their waits to the race's waiting.** Which word each goes to, and printing them on the sheet, are only tested.
 - A shove that's tried on sectors alone ends in the layout that making each of its steps in the layout would give. Which words it reaches, and how far it sends them, is only tested.
 - Drawing random numbers ahead keeps the generator's order. Drawing one below a limit is only tested.
 - An instruction decodes to what was encoded.
 
 **Checked on every run,** which stops if one fails:
-- The proofs rest on these. The program never reads or writes an instruction, or obeys a number, and its tables don't overlap. In the profiled run, no index leaves its table, and no blank word is visited.
+- The proofs rest on these. The program never reads or writes an instruction, or obeys a number, and its tables don't overlap. In the profiled run, no index leaves its table, and no blank word is visited. No comment on a saved sheet has a line feed.
 - These repeat what's proved. Tables are whole when the drum is loaded, the running cost equals a full recalculation after each stage, that cost equals the waiting in the race, and both layouts print the same almanac.
 
 **Only tested:**
 - The annealer makes the same moves as a plain one that's kept in the tests, on generated programs, on made-up profiles and on a month's almanac. That covers choosing a move and the Metropolis rule, which no rule above depends on. Four whole reports are pinned to those of the untuned annealer.
 - The emulator's arithmetic and each operation's time match a separate machine that turns the drum one word at a time, on generated programs and on both layouts of a month's almanac.
+- Any sheet serves for any year, month and place, since generated requests change only the values of the program's numbers.
+- A sheet's contents column, and the choice and order of the costliest waits. Each word's visits and waits match a watched run of the emulator.
+- An older sheet is replaced whole or left alone, through simulated kills, power cuts, disk failures and a second run that saves at once.
 - The almanac itself. Up to 55° from the equator, the sun's times are within a minute of another formula's. Nearer the poles, the sun is within 0.05° of the right altitude at the printed time, rises and sets take turns, and the Light column agrees with them. At a pole the sun climbs so slowly that a time can still be most of an hour out. The moon's quarters are within three minutes of another series. Neither allows for the slowing of the earth's spin, so by a real clock a quarter can be four minutes late.
