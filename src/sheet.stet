@@ -73,7 +73,6 @@ fn places_in(sheet: [u8], word_count: Size) -> List<Address> {
   var places: List<Address> = List.filled_by(word_count, word => u16(word))
   var is_listed = List.filled(word_count, false)
   for n, line in sheet.split('\n') {
-    invariant places.size == word_count and is_listed.size == word_count
     invariant every saved: Layout {
       if records(sheet, saved, word_count) {
         every word in 0..word_count {

@@ -31,7 +31,6 @@ proof fn numbers_read_back(word: Word, at: Address) {
   claim spells(decimal(word), word)
   claim spells(zero_padded(at / 64, 2), at / 64) and spells(zero_padded(at % 64, 2), at % 64)
 
-  number_reads_back(word, 0)
   number_reads_back(at / 64, 2)
   number_reads_back(at % 64, 2)
 }
@@ -49,8 +48,6 @@ proof fn fields_come_apart(word: Word, at: Address) {
   claim fields[gap..].trim_chars(blanks) == position_for(at)
   claim position_for(at).cut(':').0 == zero_padded(at / 64, 2)
   claim position_for(at).cut(':').1 == zero_padded(at % 64, 2)
-
-  numbers_read_back(word, at)
 }
 
 pub proof fn one_more_line(sheet: [u8], added: [u8], layout: Layout, word: Word) {
@@ -70,11 +67,5 @@ proof fn a_line_is_added(sheet: [u8], added: [u8]) {
   claim (sheet + added + ['\n']).parts('\n') == lines[..lines.size - 1] + [added, []]
 
   end = sheet.find_or_end('\n')
-  if end < sheet.size {
-    a_line_is_added(sheet[end + 1..], added)
-    parts_join(sheet[..end], '\n', sheet[end + 1..] + added + ['\n'])
-    prove sheet + added + ['\n'] == sheet[..end] + ['\n'] + (sheet[end + 1..] + added + ['\n'])
-  } else {
-    parts_join(added, '\n', [])
-  }
+  if end < sheet.size { a_line_is_added(sheet[end + 1..], added) }
 }
