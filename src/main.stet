@@ -7,13 +7,13 @@ import ./almanac { Request, greenwich }
 import ./anneal
 import ./breakdown { breakdown }
 import ./layout { Layout }
+import ./listing
 import ./profile { Profile }
 import ./program { Program }
 import ./race { Race, Rival }
 import ./report
 import ./sheet
 import ./sun { Latitude, Longitude, Place, Zone }
-import ./listing
 
 type WordCount = Int where it >= 1
 
