@@ -1,7 +1,7 @@
 # Notes
 
 ## Open questions
-None.
+- Should `--from` ever race a layout that loses to the naive one? The ticket keeps the sheet's own layout unless one with less waiting turns up, but a sheet may lose, and rule 8 says that an annealed layout never does. For now the rule stands, and the naive layout counts as one that has turned up. So if a sheet loses, and too few moves are tried to catch up, the naive layout is raced, and `--save` writes it, even over that sheet.
 
 ## Rules that must always hold
 1. Both layouts print the same almanac.
@@ -11,17 +11,20 @@ None.
 5. The emulator's timings are those of turning the drum one word at a time.
 6. The report accounts for every revolution, once.
 7. The almanac tells the truth: its dates, sunrises and moon phases are those of the real sky.
-8. The annealed layout is never slower than the naive one. A sheet's may be.
+8. The annealed layout is never slower than the naive one, even with `--from`. A sheet that's raced with `--race` may be.
 9. A saved sheet reads back as the very same layout, so for the same almanac it runs the same race.
 10. No sheet that's accepted puts two words in one position, breaks a table, or changes the almanac.
 11. A saved sheet's visits add up to the profile's, and its waits to exactly the race's waiting.
 12. Any sheet serves for any year, month and place, so none of those may change how the program's words are numbered.
 13. An older sheet is replaced whole, or left as it was. If a sheet is refused, nothing is saved, and nothing goes to standard output.
+14. Annealing from a sheet never gives a layout that's slower than that sheet, on the almanac that's raced. Unless it gives one with less waiting, every word stays where it was.
+15. The same layout and options give the same result, however the sheet's lines are written or ordered.
 
 ## Other rules
 - The same options give the same report, apart from how long the annealing took. Each seed keeps its layout.
 - The almanac covers 1900 to 2100, and ignores the slowing of the earth's spin. Its limits near the poles are those in README.md.
-- If no stage beats the naive layout, the race is a dead heat.
+- If neither a stage nor the `--from` sheet beats the naive layout, the race is a dead heat.
+- Under ANNEALING, no bar is drawn longer than the naive one's. A sheet or a stage that waits longer has a full bar, and its true figure.
 - The profile is of the same run that's raced.
 - A run's stopwatch starts when its first instruction reaches the head.
 - A wait is charged to the routine of the instruction that's being fetched or obeyed. A variable is a word that some instruction stores into.
