@@ -37,7 +37,7 @@ pub fn anneal<E>(
       and program.tables_are_whole(result.layout)
   }
 
-  var annealer = Annealer.new(program, profile, seed)
+  var annealer = Annealer.new(program, profile, program.naive_layout(), seed)
   var best = Annealed { layout: annealer.placement.layout, cost: annealer.placement.cost }
   scale = typical_count(profile)
   for n in 0..stage_count {
@@ -69,8 +69,10 @@ fn typical_count(profile: Profile) -> F64 {
 
 type Annealer { placement: Placement, draws: Draws }
 
-fn Annealer.new(program: Program, profile: Profile, seed: Int) -> Annealer {
-  Annealer { placement: Placement.new(program, profile), draws: Draws.new(seed) }
+fn Annealer.new(program: Program, profile: Profile, start: Layout, seed: Int) -> Annealer {
+  proved require program.can_use(start)
+
+  Annealer { placement: Placement.new(program, profile, start), draws: Draws.new(seed) }
 }
 
 // Returns how many were kept.

@@ -106,7 +106,7 @@ test "a seed repeats its layout" {
 
 test "a rise is accepted less often as it outgrows the temperature" {
   program = samples.countdown()
-  var annealer = Annealer.new(program, Profile.of(program), 1)
+  var annealer = Annealer.new(program, Profile.of(program), program.naive_layout(), 1)
   (rise, expected) = each((-5, 1000), (0, 1000), (100, 368), (300, 50), (5000, 0))
   var accepted = 0
   for _ in 0..1000 { accepted += Int(accepts(edit annealer.draws, rise, 100.0)) }

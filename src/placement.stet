@@ -46,12 +46,11 @@ spec fn counts_room(room: Room, layout: Layout) -> Bool {
   every sector in 0..drum.sectors { room[sector] == layout.vacancy_count(sector) }
 }
 
-// Starts from the naive layout.
-pub fn Placement.new(program: Program, profile: Profile) -> Placement {
+pub fn Placement.new(program: Program, profile: Profile, layout: Layout) -> Placement {
+  proved require program.can_use(layout)
   claim result.links.pieces.are_of(program) and result.links.profile == profile
-  claim result.layout == program.naive_layout()
+  claim result.layout == layout
 
-  layout = program.naive_layout()
   pieces = Pieces.of(program)
   var spots: Spots = [0; capacity], is_table_word = [false; capacity]
   for word in 0..capacity {

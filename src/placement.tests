@@ -27,12 +27,16 @@ fn Placement.matches_its_layout(self) -> Bool {
     and @room[..] == List.filled_by(64, sector => u8(@layout.vacancy_count(sector)))
 }
 
-test "after any moves, the running cost is right and the program still works" (moves: Moves) {
+test "after any moves, the running cost is right and the program still works" (
+  moves: Moves,
+  seed: Int,
+) {
   sample = samples.two_tables()
   program = each(sample, samples.crowded(sample, 0), samples.crowded(sample, 30))
   profile = Profile.of(program)
   loose = List.filled_by(sample.size(), n => u16(n)).filter(word => not 13 <= word < 85)
-  var placement = Placement.new(program, profile)
+  start = each(program.naive_layout(), samples.shuffled(program, seed))
+  var placement = Placement.new(program, profile, start)
   for (move, is_wanted) in moves {
     before = copy placement.layout
     var quoted: Int? = none
@@ -76,7 +80,7 @@ fn Placement.try_move(
 test "on a full drum, any two words can trade places, even if they're linked" {
   program = samples.crowded(samples.two_tables(), 0)
   profile = Profile.of(program)
-  start = Placement.new(program, profile)
+  start = Placement.new(program, profile, program.naive_layout())
   for word in 0..13 {
     for other in 0..88 {
       if start.is_table_word[other] { continue }
@@ -90,7 +94,7 @@ test "on a full drum, any two words can trade places, even if they're linked" {
 
 test "a table slides over its own words, and the words in its way keep their sectors" {
   program = samples.two_tables()
-  var placement = Placement.new(program, Profile.of(program))
+  var placement = Placement.new(program, Profile.of(program), program.naive_layout())
   expect placement.try_table(program.tables[0], 5, _ => true)
   expect placement.layout.addresses[13] == 5 and samples.tables_are_whole(program, placement.layout)
   for word in 0..13 { expect placement.layout.sector_of(u16(word)) == word }
@@ -98,7 +102,7 @@ test "a table slides over its own words, and the words in its way keep their sec
 
 test "a table can't run into another, or off the drum" {
   program = samples.two_tables()
-  var placement = Placement.new(program, Profile.of(program))
+  var placement = Placement.new(program, Profile.of(program), program.naive_layout())
   expect not placement.try_table(program.tables[0], each(u16(14), 84, 4027), _ => true)
   expect placement.layout.addresses == program.naive_layout().addresses
 

@@ -54,6 +54,11 @@ pub fn Program.is_variable(self, word: Word) -> Bool {
 
 pub fn Program.naive_layout(self) -> Layout { Layout.naive(@size()) }
 
+// The layout is of this program's words, and breaks none of its tables.
+pub spec fn Program.can_use(self, layout: Layout) -> Bool {
+  layout.word_count == @size() and @tables_are_whole(layout)
+}
+
 // Each entry of a table is as far from its first as it was written.
 pub spec fn Program.tables_are_whole(self, layout: Layout) -> Bool {
   every table in @tables { table.is_whole(layout) }

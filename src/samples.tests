@@ -68,6 +68,21 @@ pub fn scattered(program: Program, seed: Int) -> Layout {
   layout
 }
 
+// Shuffles the tables too, each in one piece.
+pub fn shuffled(program: Program, seed: Int) -> Layout {
+  var rng = random.new(seed)
+  var ranks = List.filled_by(drum.capacity, _ => rng.below(1 << 60))
+  for table in program.tables {
+    rank = ranks[table.first]
+    ranks[table.first..table.first + table.size].fill(rank)
+  }
+
+  var words = List.filled_by(drum.capacity, word => word), layout = program.naive_layout()
+  words.sort_by_int(word => ranks[word])
+  for at, word in words { layout.swap(layout.addresses[word], u16(at)) }
+  layout
+}
+
 // Runs the code that `write` writes, and returns what it leaves in the accumulator.
 pub fn evaluate(write: fn(edit Builder)) -> i32 {
   var code = Builder.new()

@@ -17,7 +17,7 @@ fn chain() -> Program {
 fn sectors_after(first: Word, direction: Direction, distance: Sector, reach: Reach) -> List<Int> {
   program = chain()
   profile = Profile.of(program)
-  var placement = Placement.new(program, profile)
+  var placement = Placement.new(program, profile, program.naive_layout())
   for word, sector in [10, 13, 18, 21, 34] {
     _ = placement.try_vacancy(u16(word), sector, _ => true)
   }
@@ -49,7 +49,8 @@ test "a shove stops at its reach" {
 test "a shove on a crowded drum goes just as the plain one does" {
   program = samples.crowded(samples.tangle(each(1, 2, 3)), each(0, 20, 100))
   profile = Profile.of(program)
-  var fast = Placement.new(program, profile), plain = plain_annealer.Annealer.new(program, profile)
+  var fast = Placement.new(program, profile, program.naive_layout())
+  var plain = plain_annealer.Annealer.new(program, profile)
   var rng = random.new(1)
   for _ in 0..200 {
     word = fast.links.movable[rng.below(fast.links.movable.size)]
@@ -65,7 +66,8 @@ test "a shove on a crowded drum goes just as the plain one does" {
 test "a refused shove is priced as the plain one is, and leaves no trace" (seed: Int) {
   program = samples.crowded(samples.tangle(seed), each(0, 20))
   profile = Profile.of(program)
-  var fast = Placement.new(program, profile), plain = plain_annealer.Annealer.new(program, profile)
+  var fast = Placement.new(program, profile, program.naive_layout())
+  var plain = plain_annealer.Annealer.new(program, profile)
   var rng = random.new(seed)
   for _ in 0..10 {
     word = fast.links.movable[rng.below(fast.links.movable.size)]
