@@ -11,8 +11,12 @@ const stage_count = 40
 
 // Temperatures are in word times of waiting. They fall by a steady ratio, and these two are in
 // proportion to how often a typical link is taken.
-const hottest = 20.0
-const coldest = 0.05
+data Schedule { hottest: F64, coldest: F64 }
+
+const from_naive = Schedule { hottest: 20.0, coldest: 0.05 }
+
+// A good sheet would melt at that heat, and the waits that are left to cut are on its rarer links.
+const from_sheet = Schedule { hottest: 1.0, coldest: 0.005 }
 
 // This mix was tuned on the almanac. Most moves are of one word, since those are the cheapest.
 const moves_per_table_move = 500
@@ -23,22 +27,33 @@ const longest_loosening = 24  // sectors
 pub data Stage { number: Size, temperature: F64, tried: Size, kept: Size, cost: Int }
 pub data Annealed { layout: Layout, cost: Int }
 
-// Returns the best layout that any stage ended with, or the naive one if that's better.
+// Starts from the sheet's layout if there is one, and otherwise from the naive one. Returns the
+// best of the sheet's, the naive one and those that the stages ended with, and the first of them in
+// a tie.
 pub fn anneal<E>(
   program: Program,
   profile: Profile,
+  sheet: Layout?,
   moves: Size,
   seed: Int,
   watch: fn(Stage) fails E,
 ) -> Annealed {
+  proved require if sheet is some(given) { program.can_use(given) }
   claim if succeeds {
     result.cost == profile.cost(result.layout)
       and result.cost <= profile.cost(program.naive_layout())
       and program.tables_are_whole(result.layout)
   }
 
-  var annealer = Annealer.new(program, profile, program.naive_layout(), seed)
+  naive = program.naive_layout()
+  var annealer = Annealer.new(program, profile, sheet else naive, seed)
   var best = Annealed { layout: annealer.placement.layout, cost: annealer.placement.cost }
+
+  // A sheet may lose to the naive layout, but an annealed one mustn't.
+  naive_cost = profile.waiting(naive)
+  if naive_cost < best.cost { best = Annealed { layout: naive, cost: naive_cost } }
+
+  Schedule { hottest, coldest } = if sheet is none { from_naive } else { from_sheet }
   scale = typical_count(profile)
   for n in 0..stage_count {
     temperature = scale * hottest * (coldest / hottest).pow(F64(n) / F64(stage_count - 1))

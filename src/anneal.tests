@@ -6,11 +6,15 @@ import ./samples
 import ./sun { Place }
 
 // Anneals a program, checks everything that has to hold of the result, and returns its cost.
-fn checked_cost(program: Program, moves: Size, seed: Int) -> Int {
+fn checked_cost(program: Program, moves: Size, seed: Int, sheet: Layout? = none) -> Int {
   var stages = List<Stage>()
-  annealed = anneal(program, Profile.of(program), moves, seed, stage => stages.push(stage))
+  annealed = anneal(program, Profile.of(program), sheet, moves, seed, stage => stages.push(stage))
   expect annealed.cost == samples.emulated_waiting(program, annealed.layout)
   expect annealed.cost <= samples.emulated_waiting(program, program.naive_layout())
+  if sheet is some(given) {
+    expect annealed.cost <= samples.emulated_waiting(program, given)
+  }
+
   expect stages.all(stage => annealed.cost <= stage.cost)
   expect stages.sum(stage => stage.tried) == moves
   expect Set.of(annealed.layout.addresses).size == drum.capacity
@@ -30,11 +34,18 @@ test "annealing does no harm, however full the drum is" (moves: FewMoves, seed: 
   )
 }
 
-fn expect_the_plain_outcome(program: Program, profile: Profile, moves: Size, seed: Int) {
+fn expect_the_plain_outcome(
+  program: Program,
+  profile: Profile,
+  moves: Size,
+  seed: Int,
+  sheet: Layout? = none,
+) {
   var stages = List<(Int, Int)>()
-  fast = anneal(program, profile, moves, seed, stage => stages.push((stage.kept, stage.cost)))
+  fast =
+    anneal(program, profile, sheet, moves, seed, stage => stages.push((stage.kept, stage.cost)))
   expect Outcome { stages, addresses: fast.layout.addresses, cost: fast.cost }
-    == plain_annealer.anneal(program, profile, moves, seed)
+    == plain_annealer.anneal(program, profile, sheet, moves, seed)
 }
 
 test "a generated program anneals just as it does plainly" (moves: FewMoves, seed: Int) {
@@ -73,13 +84,17 @@ test "so does the almanac" {
   expect_the_plain_outcome(program, Profile.of(program), 40_000, -7)
 }
 
-test "straight code with its own constants need never wait" {
+fn straight_code() -> Program {
   var code = Builder.new()
   code.routine_is("sum")
   start = code.here()
   for n in 0..40 { code.multiply(:constant(i32(n))) }
   code.halt()
-  expect checked_cost(code.finish(start), 60_000, each(1, 2, 3)) == 0
+  code.finish(start)
+}
+
+test "straight code with its own constants need never wait" {
+  expect checked_cost(straight_code(), 60_000, each(1, 2, 3)) == 0
 }
 
 test "a program of one instruction has nothing to move" {
@@ -88,7 +103,7 @@ test "a program of one instruction has nothing to move" {
   start = code.here()
   code.halt()
   program = code.finish(start)
-  expect anneal(program, Profile.of(program), 100, 1, _ => {}).cost == 0
+  expect anneal(program, Profile.of(program), none, 100, 1, _ => {}).cost == 0
 }
 
 test "a short annealing saves most of the almanac's waiting" {
@@ -97,10 +112,54 @@ test "a short annealing saves most of the almanac's waiting" {
   expect checked_cost(program, 100_000, 1) < naive / 3
 }
 
+test "annealing from any sheet does no harm, and goes as it does plainly" (
+  moves: FewMoves,
+  seed: Int,
+) {
+  tangle = samples.tangle(seed)
+  program = each(tangle, samples.crowded(tangle, 0), samples.crowded(samples.two_tables(), 9))
+  sheet = samples.shuffled(program, seed)
+  _ = checked_cost(program, moves, seed, sheet)
+  expect_the_plain_outcome(program, Profile.of(program), moves, seed, sheet)
+}
+
+test "a sheet that can't be bettered keeps every word where it was" {
+  program = straight_code()
+  profile = Profile.of(program)
+  perfect = anneal(program, profile, none, 60_000, 1, _ => {}).layout
+
+  var ties = 0
+  again = anneal(program, profile, perfect, 60_000, 2, stage => {
+    ties += Int(stage.kept > 0 and stage.cost == 0)
+  })
+
+  expect ties > 0 and again.layout.addresses == perfect.addresses
+}
+
+test "with no moves, a sheet gives way to the naive layout only if it loses" {
+  program = samples.two_tables()
+  (profile, naive) = (Profile.of(program), program.naive_layout())
+  var signs = Set<Int>()
+  for word in 0..program.size() {
+    if program.tables.any(table => table.has(u16(word))) { continue }
+    for sector in 0..drum.sectors {
+      var sheet = copy naive
+      sheet.swap(u16(word), drum.address(63, sector))
+      extra = profile.waiting(sheet) - profile.waiting(naive)
+      signs.add(extra.sign())
+      expect anneal(program, profile, sheet, 0, 1, _ => {}).layout.addresses
+        == if extra > 0 { naive.addresses } else { sheet.addresses }
+    }
+  }
+
+  expect signs == Set.of([-1, 0, 1])
+}
+
 test "a seed repeats its layout" {
   program = samples.two_tables()
-  layouts =
-    [5, 5, 6].map(seed => anneal(program, Profile.of(program), 500, seed, _ => {}).layout.addresses)
+  layouts = [5, 5, 6].map(
+    seed => anneal(program, Profile.of(program), none, 500, seed, _ => {}).layout.addresses
+  )
   expect layouts[0] == layouts[1] and layouts[0] != layouts[2]
 }
 

@@ -75,7 +75,7 @@ test "the costliest come first, then the lowest, and those that cost nothing nev
 test "an annealed layout reads back from its sheet" (seed: Int) {
   program = samples.tangle(seed)
   profile = Profile.of(program)
-  layout = anneal.anneal(program, profile, 400, seed, _ => {}).layout
+  layout = anneal.anneal(program, profile, none, 400, seed, _ => {}).layout
   read_back = sheet.read(program, whole_sheet(program, profile, layout))
   expect read_back.addresses[..program.size()] == layout.addresses[..program.size()]
   expect program.image(read_back) == program.image(layout)

@@ -96,7 +96,7 @@ fn anneal_and_report(program: Program, profile: Profile, moves: Size, seed: Int)
   naive_cost = profile.waiting(program.naive_layout())
   io.write_stdout(report.cooling_heading(naive_cost))
   start = Clock.monotonic()
-  annealed = anneal.anneal(program, profile, moves, seed, stage => {
+  annealed = anneal.anneal(program, profile, none, moves, seed, stage => {
     io.write_stdout(report.cooling_stage(stage, naive_cost))
   })
 

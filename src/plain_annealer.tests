@@ -10,7 +10,13 @@ import ./program { Program, Table, Word }
 // `stages` has how many moves each stage kept, and the cost that it ended with.
 pub data Outcome { stages: List<(Int, Int)>, addresses: List<Address>, cost: Int }
 
-pub fn anneal(program: Program, profile: Profile, moves: Size, seed: Int) -> Outcome {
+pub fn anneal(
+  program: Program,
+  profile: Profile,
+  sheet: Layout?,
+  moves: Size,
+  seed: Int,
+) -> Outcome {
   var squares = 0.0, total = 0.0
   for step in profile.transitions {
     squares += F64(step.count) * F64(step.count)
@@ -18,10 +24,12 @@ pub fn anneal(program: Program, profile: Profile, moves: Size, seed: Int) -> Out
   }
 
   scale = if total == 0.0 { 1.0 } else { squares / total }
-  var annealer = Annealer.new(program, profile), rng = random.new(seed)
+  (hottest, coldest) = if sheet is none { (20.0, 0.05) } else { (1.0, 0.005) }
+  naive = program.naive_layout()
+  var annealer = Annealer.new(program, profile, sheet else naive), rng = random.new(seed)
   var best = Outcome { stages: [], addresses: annealer.layout.addresses, cost: annealer.cost }
   for n in 0..40 {
-    temperature = scale * 20.0 * (0.05 / 20.0).pow(F64(n) / 39.0)
+    temperature = scale * hottest * (coldest / hottest).pow(F64(n) / 39.0)
     kept = annealer.try_moves(edit rng, program, temperature, moves / 40 + Int(n < moves % 40))
     best.stages.push((kept, annealer.cost))
     if annealer.cost < best.cost {
@@ -30,7 +38,8 @@ pub fn anneal(program: Program, profile: Profile, moves: Size, seed: Int) -> Out
     }
   }
 
-  best
+  if best.cost <= profile.waiting(naive) { return best }
+  Outcome { stages: best.stages, addresses: naive.addresses, cost: profile.waiting(naive) }
 }
 
 data Link { other: Word, lead: Int, count: Int }
@@ -46,7 +55,7 @@ pub type Annealer {
   swaps: List<(Address, Address)> = [],
 }
 
-pub fn Annealer.new(program: Program, profile: Profile) -> Annealer {
+pub fn Annealer.new(program: Program, profile: Profile, layout: Layout) -> Annealer {
   words: List<Word> = List.filled_by(capacity, word => u16(word))
   var piece_of = copy words, is_in_table = List.filled(capacity, false)
   for table in program.tables {
@@ -71,7 +80,6 @@ pub fn Annealer.new(program: Program, profile: Profile) -> Annealer {
     inward[word].size + outward[word].size > 0 and not is_in_table[word]
   })
 
-  layout = program.naive_layout()
   Annealer { layout, cost: profile.waiting(layout), inward, outward, is_in_table, movable }
 }
 

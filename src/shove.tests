@@ -50,7 +50,7 @@ test "a shove on a crowded drum goes just as the plain one does" {
   program = samples.crowded(samples.tangle(each(1, 2, 3)), each(0, 20, 100))
   profile = Profile.of(program)
   var fast = Placement.new(program, profile, program.naive_layout())
-  var plain = plain_annealer.Annealer.new(program, profile)
+  var plain = plain_annealer.Annealer.new(program, profile, program.naive_layout())
   var rng = random.new(1)
   for _ in 0..200 {
     word = fast.links.movable[rng.below(fast.links.movable.size)]
@@ -67,7 +67,7 @@ test "a refused shove is priced as the plain one is, and leaves no trace" (seed:
   program = samples.crowded(samples.tangle(seed), each(0, 20))
   profile = Profile.of(program)
   var fast = Placement.new(program, profile, program.naive_layout())
-  var plain = plain_annealer.Annealer.new(program, profile)
+  var plain = plain_annealer.Annealer.new(program, profile, program.naive_layout())
   var rng = random.new(seed)
   for _ in 0..10 {
     word = fast.links.movable[rng.below(fast.links.movable.size)]
