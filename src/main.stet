@@ -29,9 +29,11 @@ data Options {
   full: Bool,  // show the whole almanac, and not just its first page
   save: cli.File?,  // write the layout that raced the naive one to this coding sheet
   race: cli.File?,  // race this coding sheet's layout, with no annealing
+  from: cli.File?,  // anneal from this coding sheet's layout
   worst: WordCount?,  // list this many of the words that were most waited for
 }
-  where race is none or moves is none, "--moves can't be given with --race",
+  where race is none or from is none, "--from can't be given with --race",
+    race is none or moves is none, "--moves can't be given with --race",
     race is none or seed is none, "--seed can't be given with --race"
 
 Options is cli.Cli
@@ -55,7 +57,7 @@ fn run(options: Options) {
   place = Place { latitude: options.latitude, longitude: options.longitude, zone: options.zone }
   request = Request { year: options.year, month: options.month, place }
   program = almanac.build(request)
-  given: Layout? = if options.race is some(file) {
+  given: Layout? = if (options.race else options.from) is some(file) {
     load_sheet(program, file.path(), file.text())
   } else {
     none
@@ -65,10 +67,15 @@ fn run(options: Options) {
   io.write_stdout(report.introduction(request, program, profile))
 
   rival = match given {
-    some(layout) => Rival { origin: :sheet, layout, cost: profile.waiting(layout) }
-    none => anneal_and_report(
+    some(layout) if options.race is not none => Rival {
+      origin: :sheet,
+      layout,
+      cost: profile.waiting(layout),
+    }
+    else => anneal_and_report(
       program,
       profile,
+      given,
       options.moves else default_moves,
       options.seed else default_seed,
     )
@@ -92,12 +99,21 @@ fn run(options: Options) {
 }
 
 // Prints the ANNEALING section as it goes.
-fn anneal_and_report(program: Program, profile: Profile, moves: Size, seed: Int) -> Rival {
+fn anneal_and_report(
+  program: Program,
+  profile: Profile,
+  given: Layout?,
+  moves: Size,
+  seed: Int,
+) -> Rival {
+  proved require if given is some(layout) { program.can_use(layout) }
+
   naive_cost = profile.waiting(program.naive_layout())
-  io.write_stdout(report.cooling_heading(naive_cost))
+  io.write_stdout(report.cooling_heading(naive_cost, given.map(layout => profile.waiting(layout))))
   start = Clock.monotonic()
-  annealed = anneal.anneal(program, profile, none, moves, seed, stage => {
-    io.write_stdout(report.cooling_stage(stage, naive_cost))
+  annealed = anneal.anneal(program, profile, given, moves, seed, stage => {
+    row = report.cooling_stage(stage, naive_cost)
+    if not row.is_empty() { io.write_stdout(row) }
   })
 
   io.write_stdout(report.cooling_summary(moves, Clock.monotonic() - start, annealed.cost))

@@ -1,5 +1,6 @@
 // These tests run the real main on a simulated machine.
 import server/scenarios { CommandResult, read_file, run_command, start_command, write_file }
+import ./from_reports
 import ./sheet_reports
 
 fn with_tool(scene: fn()) { scenarios.run(main, autostart: false, scene) }
@@ -90,14 +91,13 @@ test "a reader that goes away ends the command quietly" with scenarios {
   })
 }
 
+const losing_sheet =
+  "3708 60:62\n3709 60:63\n3710 61:00\n3711 61:01\n3 62:02\n5 62:04\n7 62:06\n9 62:08\n"
+    + "12 62:11\n14 62:13\n2554 63:20\n2550 63:21\n2556 63:19\n"
+
 test "a sheet is raced as it stands, and may lose" with scenarios {
   with_tool(() => {
-    write_file(
-      "my.sheet",
-      "3708 60:62\n3709 60:63\n3710 61:00\n3711 61:01\n3 62:02\n5 62:04\n7 62:06\n9 62:08\n"
-        + "12 62:11\n14 62:13\n2554 63:20\n2550 63:21\n2556 63:19\n",
-    )
-
+    write_file("my.sheet", losing_sheet)
     expect run_command("--month 2 --race my.sheet")
       == CommandResult { stdout: sheet_reports.losing }
   })
@@ -105,6 +105,7 @@ test "a sheet is raced as it stands, and may lose" with scenarios {
 
 test "a sheet is refused for the first of its faults" with scenarios {
   with_tool(() => {
+    option = each("--race", "--from")
     broken = "the table at word 3708 isn't at consecutive addresses, in order"
     for (contents, message) in [
       ("9 00:20\n4 00:05\n3709 60:00\n", "words 4 and 5 share 00:05"),
@@ -116,7 +117,7 @@ test "a sheet is refused for the first of its faults" with scenarios {
       ),
     ] {
       write_file("my.sheet", contents)
-      expect run_command("--month 2 --race my.sheet")
+      expect run_command("--month 2 {option} my.sheet")
         == CommandResult { exit_code: 2, stderr: "drumrace: my.sheet: {message}\n" }
     }
   })
@@ -124,7 +125,7 @@ test "a sheet is refused for the first of its faults" with scenarios {
 
 test "a sheet that can't be read is named" with scenarios {
   with_tool(() => {
-    expect run_command("--race lost.sheet") == CommandResult {
+    expect run_command("{each("--race", "--month 2 --from")} lost.sheet") == CommandResult {
       exit_code: 2,
       stderr: "drumrace: can't read the sheet \"lost.sheet\": no such file or folder\n",
     }
@@ -181,7 +182,8 @@ test "a sheet can be saved over the one that was raced" with scenarios {
 test "a refused sheet saves nothing" with scenarios {
   with_tool(() => {
     write_file("my.sheet", "4 0:5")
-    expect run_command("--race my.sheet --save {each("my", "new")}.sheet").exit_code == 2
+    option = each("--race", "--from")
+    expect run_command("{option} my.sheet --save {each("my", "new")}.sheet").exit_code == 2
     expect read_file("my.sheet") == "4 0:5" and read_file("new.sheet") is none
   })
 }
@@ -214,5 +216,69 @@ test "two runs can save to one file at once" with scenarios {
       "--month 2 --race a.sheet --save my.sheet",
       "--month 2 --race b.sheet --save my.sheet",
     )
+  })
+}
+
+test "with no moves, annealing from a sheet races the sheet's own layout" with scenarios {
+  with_tool(() => {
+    write_file(
+      "my.sheet",
+      "; tuned by hand\n2276 60:03\n2278 60:08\n2279 60:12\n14 00:07\n7 00:14\n5 61:00\n"
+        + "3165 62:50\n",
+    )
+
+    launch = "--year 1969 --month 7 --latitude 28.6 --longitude -80.6 --zone -4"
+    expect run_command("{launch} --from my.sheet --moves 0 --save my.sheet --worst 3")
+      == CommandResult { stdout: from_reports.tuned_by_hand }
+  })
+}
+
+test "a sheet that ties with the naive layout is the one that's raced and saved" with scenarios {
+  with_tool(() => {
+    write_file("my.sheet", "2554 63:58 ; another track, and the same sector\n")
+    expect run_command("--month 2 --from my.sheet --moves 0 --seed 5 --save new.sheet --worst 2")
+      == CommandResult { stdout: from_reports.tied }
+    expect run_command("--month 3 --race new.sheet --worst 2")
+      == CommandResult { stdout: from_reports.tied_and_raced_again }
+  })
+}
+
+test "annealing from a sheet that loses is no slower than the naive layout" with scenarios {
+  with_tool(() => {
+    write_file("my.sheet", losing_sheet)
+    result = run_command("--month 2 --from my.sheet --moves 0")
+    expect result.exit_code == 0
+    for wanted in [
+      "        sheet              {"█".repeat(40)} 56,530\n",
+      "The best layout waits for 56,432 revolutions.\n",
+      "It's a dead heat.\n",
+    ] {
+      expect result.stdout.contains(wanted)
+    }
+  })
+}
+
+test "a sheet can't be both raced and annealed from" with scenarios {
+  with_tool(() => {
+    write_file("my.sheet", "")
+    more = each("", " --moves 5", " --seed 5")
+    expect run_command("--month 2 --from my.sheet --race my.sheet{more}") == CommandResult {
+      exit_code: 2,
+      stderr: "drumrace: --from can't be given with --race (see --help)\n",
+    }
+  })
+}
+
+test "a refused sheet isn't annealed" with scenarios {
+  with_tool(() => {
+    for (contents, message) in [
+      ("; word 9 is listed twice\n9 63:09\n\n9 63:10\n", "line 4: that word is already listed"),
+      ("100 00:17\n", "words 17 and 100 share 00:17"),
+      ("3713 63:01\n", "the table at word 3712 isn't at consecutive addresses, in order"),
+    ] {
+      write_file("my.sheet", contents)
+      expect run_command("--month 2 --from my.sheet --moves 1000")
+        == CommandResult { exit_code: 2, stderr: "drumrace: my.sheet: {message}\n" }
+    }
   })
 }

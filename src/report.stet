@@ -32,9 +32,11 @@ pub fn introduction(request: Request, program: Program, profile: Profile) -> Tex
 }
 
 // The bars are drawn against the naive layout's waiting.
-pub fn cooling_heading(naive_cost: Int) -> Text {
-  "\nANNEALING\n  temperature  moves kept  revolutions spent waiting\n"
-    + cooling_row("naive", "", naive_cost, naive_cost)
+pub fn cooling_heading(naive_cost: Int, sheet_cost: Int?) -> Text {
+  var text = "\nANNEALING\n  temperature  moves kept  revolutions spent waiting\n"
+  text.add(cooling_row("naive", "", naive_cost, naive_cost))
+  if sheet_cost is some(cost) { text.add(cooling_row("sheet", "", cost, naive_cost)) }
+  text
 }
 
 // Only one stage in this many is shown.
