@@ -45,6 +45,11 @@ pub fn anneal<E>(
       and program.tables_are_whole(result.layout)
   }
 
+  // It's never slower than the sheet, and moves none of the sheet's words unless it's faster.
+  claim if succeeds and sheet is some(given) {
+    profile.cost(result.layout) < profile.cost(given) or result.layout == given
+  }
+
   naive = program.naive_layout()
   var annealer = Annealer.new(program, profile, sheet else naive, seed)
   var best = Annealed { layout: annealer.placement.layout, cost: annealer.placement.cost }

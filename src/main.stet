@@ -46,8 +46,20 @@ type SheetError = unreadable(io.Error) | refused(file: Text, sheet.Refusal) | un
 
 fn run(options: Options) {
   // Nothing is printed or saved until a given sheet has been accepted.
-  claim before io.write_stdout(_) { options.race is none or load_sheet returned _ }
-  claim before save_sheet(_, _) { options.race is none or load_sheet returned _ }
+  claim before io.write_stdout(_) {
+    (options.race is none and options.from is none) or load_sheet returned _
+  }
+
+  claim before save_sheet(_, _) {
+    (options.race is none and options.from is none) or load_sheet returned _
+  }
+
+  // The layout that's raced is the given sheet's own, or one that waits less on this almanac.
+  claim before Race.run(_, counted, entered) {
+    (options.race is none and options.from is none)
+      or (last load_sheet returned loaded
+        and (entered.layout == loaded or counted.cost(entered.layout) < counted.cost(loaded)))
+  }
 
   // A saved sheet's waits are those of the race.
   claim before listing.whole_sheet(_, counted, saved) {

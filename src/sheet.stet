@@ -39,11 +39,17 @@ pub fn line(word: Word, at: Address, comment: Str) -> Text {
 
 // It takes bytes, since a comment needn't be UTF-8.
 pub fn read(program: Program, sheet: [u8]) -> Layout {
-  claim if succeeds { program.tables_are_whole(result) }
+  claim if succeeds { program.can_use(result) }
 
   // No word is moved aside to make room for another.
   claim if succeeds {
     every word, at in places_in(sheet, program.size()) { result.addresses[word] == at }
+  }
+
+  // The words' places decide the whole layout, down to the order of its blanks. So it keeps no
+  // trace of how the lines were written or ordered.
+  claim if succeeds {
+    result == Layout.with_words_at(result.addresses[..program.size()])
   }
 
   // A saved sheet is never refused, and puts each word back where it was.
