@@ -27,6 +27,7 @@ Some waiting can't be placed away. A number that's stored and then needed again 
 ## Coding sheets
     tmp/drumrace --save my.sheet
     tmp/drumrace --race my.sheet --year 1969 --worst 10
+    tmp/drumrace --from my.sheet --year 1969 --save my.sheet
 
 `--save FILE` writes the layout that raced the naive one, with a line for each word. An older sheet is replaced whole, or left as it was.
 
@@ -38,6 +39,8 @@ That's the word's number, which is its naive address, then its track and sector,
 `--worst N` ends the report with the lines of the N words that were most waited for, and both layouts' total waiting. It leaves out words that cost none.
 
 `--race FILE` races a sheet's layout as it stands, so it takes no `--moves` or `--seed`, and it may lose. Any sheet serves for any year, month and place, and `--save` may name the same file. Only each line's number and `track:sector` are read, in decimal, with spaces or tabs between them. Blank lines and anything from `;` on are ignored, and lines can come in any order and end in CRLF. An unlisted word stays at its naive address, so a few lines make a sheet.
+
+`--from FILE` goes on annealing from a sheet's layout, for this run's year, month and place. The sheet is read as for `--race`, which can't be given too, and ANNEALING has a row for its waiting. Unless a layout with less waiting turns up, the sheet's own is raced and saved, so `--save` can name the same file run after run. The naive layout counts as one: if the sheet loses to it, and no stage catches up, the naive layout is raced and saved.
 
 A sheet is refused, with exit code 2, for the first of these:
 1. It can't be read.
@@ -69,7 +72,7 @@ The naive layout has the instructions at consecutive addresses, in the order the
 - The same, but shoving along any neighbors that would then be missed, up to 24 words in all.
 - A table moves as one block of consecutive addresses, and the words in its way step to another track.
 
-The temperature falls by a steady ratio through 40 stages, and the best layout at the end of any stage is raced.
+The temperature falls by a steady ratio through 40 stages, and the best layout at the end of any stage is raced. From a sheet it starts at a twentieth of the heat, so as not to melt the layout, and ends ten times colder. The sheet that `--month 2` saves waits for 9,572,059 word times on the whole of 1957. From it, 100,000 moves reach about 9,040,000, where as many from the naive layout reach 9,674,130. A sheet that's nearly naive does about 1% worse in ten million moves than a fresh start.
 
 Two moves in three are turned down, so a word's move is tried on sectors alone, and tracks are chosen if it's kept. Fifty million moves take about 11 s and 1.1 MB. Two thirds of that time is in shoves. It runs on one core, since each move depends on the last.
 
@@ -83,6 +86,8 @@ The proofs are about runs that finish. They don't rule out a run that stops with
 - **The annealer's copies agree with the layout** after every move: the sector of each of the program's words, and each sector's vacancies. A blank word's stale sector never affects a price.
 - **Both layouts print the same almanac.** In each, the emulator follows the program as it's written (src/meaning.stet), which covers rewriting the operands and successors. The proof shares the arithmetic, each operation's time and the splitting into lines with the emulator, so that those are right is only tested.
 - **A layout's cost is the waiting that the race shows,** and the work is the same in both. So **the annealed layout is never slower** than the naive one.
+- **Annealing from a sheet is never slower than that sheet,** on the almanac that's raced. The raced layout either waits less, or has every word where the sheet had it. That the moves start from the sheet, and the sheet's row in the report, are only tested.
+- **A sheet's layout depends only on where it puts each word,** and not on how its lines are written or ordered. That the whole report and the saved sheet then come out the same is only tested.
 - **Each instruction ends when it would if the drum turned one word at a time.** The time that's stamped on a printed line, which the race chart draws, is only tested.
 - **The rows by cause add up to the elapsed time, and so do the rows by routine.** None is negative. Rounding a column to whole revolutions leaves each row less than one out, and their sum is the rounded total. Which row a wait goes to, the histogram of waits and the printed text are only tested.
 - **An accepted sheet is a sound layout.** Each word is at the address that was read for it, no two share a position, and its tables are whole. It prints the same almanac, and its cost is the race's waiting, as above. A sheet that isn't accepted prints no report and saves nothing. Reading lines that are written by hand, and which fault a refusal names, are only tested.
@@ -97,7 +102,7 @@ The proofs are about runs that finish. They don't rule out a run that stops with
 - These repeat what's proved. Tables are whole when the drum is loaded, the running cost equals a full recalculation after each stage, that cost equals the waiting in the race, and both layouts print the same almanac.
 
 **Only tested:**
-- The annealer makes the same moves as a plain one that's kept in the tests, on generated programs, on made-up profiles and on a month's almanac. That covers choosing a move and the Metropolis rule, which no rule above depends on. Four whole reports are pinned to those of the untuned annealer.
+- The annealer makes the same moves as a plain one that's kept in the tests, on generated programs, on made-up profiles and on a month's almanac, and from shuffled sheets of small programs. That covers choosing a move and the Metropolis rule, which no rule above depends on. Four whole reports are pinned to those of the untuned annealer.
 - The emulator's arithmetic and each operation's time match a separate machine that turns the drum one word at a time, on generated programs and on both layouts of a month's almanac.
 - Any sheet serves for any year, month and place, since generated requests change only the values of the program's numbers.
 - A sheet's contents column, and the choice and order of the costliest waits. Each word's visits and waits match a watched run of the emulator.
