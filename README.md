@@ -72,7 +72,7 @@ The naive layout has the instructions at consecutive addresses, in the order the
 - The same, but shoving along any neighbors that would then be missed, up to 24 words in all.
 - A table moves as one block of consecutive addresses, and the words in its way step to another track.
 
-The temperature falls by a steady ratio through 40 stages, and the best layout at the end of any stage is raced. From a sheet it starts at a twentieth of the heat, so as not to melt the layout, and ends ten times colder. The sheet that `--month 2` saves waits for 9,572,059 word times on the whole of 1957. From it, 100,000 moves reach about 9,040,000, where as many from the naive layout reach 9,674,130. A sheet that's nearly naive does about 1% worse in ten million moves than a fresh start.
+The temperature falls by a steady ratio through 40 stages, and the best layout at the end of any stage is raced. From a sheet it starts at a twentieth of the heat, so as not to melt the layout, and ends ten times colder. The sheet that `--month 2` saves waits for 9,572,059 word times on the whole of 1957. From it, 100,000 moves reach about 9,050,000, where as many from the naive layout reach 9,674,130. A sheet that's nearly naive does about 1% worse in ten million moves than a fresh start.
 
 Two moves in three are turned down, so a word's move is tried on sectors alone, and tracks are chosen if it's kept. Fifty million moves take about 11 s and 1.1 MB. Two thirds of that time is in shoves. It runs on one core, since each move depends on the last.
 
