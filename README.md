@@ -72,33 +72,40 @@ The naive layout has the instructions at consecutive addresses, in the order the
 - The same, but shoving along any neighbors that would then be missed, up to 24 words in all.
 - A table moves as one block of consecutive addresses, and the words in its way step to another track.
 
-The temperature falls by a steady ratio through 40 stages, and the best layout at the end of any stage is raced. From a sheet it starts at a twentieth of the heat, so as not to melt the layout, and ends ten times colder. The sheet that `--month 2` saves waits for 9,572,059 word times on the whole of 1957. From it, 100,000 moves reach about 9,050,000, where as many from the naive layout reach 9,674,130. A sheet that's nearly naive does about 1% worse in ten million moves than a fresh start.
+The temperature falls by a steady ratio through 40 stages, and the best layout at the end of any stage is raced. From a sheet it starts at a twentieth of the heat, so as not to melt the layout, and ends ten times colder. The sheet that `--month 2` saves waits for 9,572,059 word times on the whole of 1957. From it, 100,000 moves reach about 9,050,000, where as many from the naive layout reach 9,674,130. A sheet that's nearly naive does about 2% worse in ten million moves than a fresh start, though that varies with the seed.
 
 Two moves in three are turned down, so a word's move is tried on sectors alone, and tracks are chosen if it's kept. Fifty million moves take about 11 s and 1.1 MB. Two thirds of that time is in shoves. It runs on one core, since each move depends on the last.
 
 ## What's proved, and what isn't
-The proofs are about runs that finish. They don't rule out a run that stops with a panic or a machine fault, and they don't say that annealing saves anything. Both of those are only tested.
+The proofs are about runs that finish. They don't rule out a run that stops with a panic or a machine fault, and they don't say that annealing saves anything. Both of those are only tested. So is printing the figures, in the report and in a sheet's comments.
 
-**Proved:**
+**Proved of the race:**
 - **No two words share a position,** in any layout, even partway through a move.
 - **Tables stay whole and in order** after every move, and in the layout that's raced.
-- **The running cost equals a full recalculation** after every move, whether it's kept or refused. That covers building the passages and the tables' prices from the profile. A refused move leaves the layout as it was.
-- **The annealer's copies agree with the layout** after every move: the sector of each of the program's words, and each sector's vacancies. A blank word's stale sector never affects a price.
-- **Both layouts print the same almanac.** In each, the emulator follows the program as it's written (src/meaning.stet), which covers rewriting the operands and successors. The proof shares the arithmetic, each operation's time and the splitting into lines with the emulator, so that those are right is only tested.
-- **A layout's cost is the waiting that the race shows,** and the work is the same in both. So **the annealed layout is never slower** than the naive one.
-- **Annealing from a sheet is never slower than that sheet,** on the almanac that's raced. The raced layout either waits less, or has every word where the sheet had it. That the moves start from the sheet, and the sheet's row in the report, are only tested.
-- **A sheet's layout depends only on where it puts each word,** and not on how its lines are written or ordered. That the whole report and the saved sheet then come out the same is only tested.
-- **Each instruction ends when it would if the drum turned one word at a time.** The time that's stamped on a printed line, which the race chart draws, is only tested.
-- **The rows by cause add up to the elapsed time, and so do the rows by routine.** None is negative. Rounding a column to whole revolutions leaves each row less than one out, and their sum is the rounded total. Which row a wait goes to, the histogram of waits and the printed text are only tested.
-- **An accepted sheet is a sound layout.** Each word is at the address that was read for it, no two share a position, and its tables are whole. It prints the same almanac, and its cost is the race's waiting, as above. A sheet that isn't accepted prints no report and saves nothing. Reading lines that are written by hand, and which fault a refusal names, are only tested.
-- **A saved sheet reads back.** Its text is accepted for the same almanac, with each word where it was and the same total waiting. Writing and reading the file, and that the rest of the report is the same, are only tested.
-- **The words' visits add up to the profile's, and their waits to the race's waiting.** Which word each goes to, and printing them on the sheet, are only tested.
-- A shove that's tried on sectors alone ends in the layout that making each of its steps in the layout would give. Which words it reaches, and how far it sends them, is only tested.
+- **The running cost equals a full recalculation** from the profile after every move, whether it's kept or refused. A refused move leaves the layout as it was.
+- **Both layouts print the same almanac.** Wherever the words are, the emulator does what the program says (src/meaning.stet). Its arithmetic, each operation's time and its splitting of the printout into lines are only tested.
+- **A layout's cost is the waiting in its race,** and both layouts do the same work. So **the annealed layout is never slower** than the naive one.
+- **Each instruction ends when it would if the drum turned one word at a time.** The time at which each line is printed, which the race chart draws, is only tested.
+- **The rows by cause add up to the elapsed time, and so do the rows by routine.** None is negative. In whole revolutions, each row is less than one out, and the rows add up to the rounded total. Which row a wait goes to, and the histogram of waits, are only tested.
+
+**Proved of sheets:**
+- **An accepted sheet is a sound layout.** Each word is at the address that was read for it, no two share a position, and its tables are whole. It prints the same almanac, and its cost is the race's waiting.
+- **The same addresses always give the same layout.** That rewriting or reordering a sheet's lines gives the same addresses, report and saved sheet is only tested.
+- **Annealing from a sheet never gives a slower layout,** on the almanac that's raced. The raced layout either waits less than the one that was loaded, or has every word in the same place. That `--from` starts its moves from the sheet, and that `--race` makes none, are only tested.
+- **No report is printed, and nothing is saved, if loading a sheet fails.**
+- **A saved sheet reads back.** The text that's made for a layout is accepted for the same almanac, with each word where it was, and waits as long as the raced layout did. That it's the very layout that was raced is only tested.
+- **The words' visits add up to the profile's, and their waits to the race's waiting.** Which word each goes to is only tested.
+
+Getting a sheet from or to its file is only tested. That includes reading lines that are written by hand, passing the sheet's layout or its refusal on to the rest of the command, and naming the right fault.
+
+**Proved of the inner workings:**
+- The annealer's quick records of each word's sector and each sector's free places agree with the layout after every move.
+- A shove that's tried on sectors alone, and then kept, gives the same layout as moving its words one by one. Which words it reaches, and how far it sends them, are only tested.
 - Drawing random numbers ahead keeps the generator's order. Drawing one below a limit is only tested.
 - An instruction decodes to what was encoded.
 
 **Checked on every run,** which stops if one fails:
-- The proofs rest on these. The program never reads or writes an instruction, or obeys a number, and its tables don't overlap. In the profiled run, no index leaves its table, and no blank word is visited. No comment on a saved sheet has a line feed.
+- The proofs rest on these. The program never reads or writes an instruction, or obeys a number, and its tables don't overlap. In the profiled run, no index leaves its table. Before annealing, the profile is checked for visits to blank words. No comment on a saved sheet has a line feed.
 - These repeat what's proved. Tables are whole when the drum is loaded, the running cost equals a full recalculation after each stage, that cost equals the waiting in the race, and both layouts print the same almanac.
 
 **Only tested:**
@@ -107,4 +114,4 @@ The proofs are about runs that finish. They don't rule out a run that stops with
 - Any sheet serves for any year, month and place, since generated requests change only the values of the program's numbers.
 - A sheet's contents column, and the choice and order of the costliest waits. Each word's visits and waits match a watched run of the emulator.
 - An older sheet is replaced whole or left alone, through simulated kills, power cuts, disk failures and a second run that saves at once.
-- The almanac itself. Up to 55° from the equator, the sun's times are within a minute of another formula's. Nearer the poles, the sun is within 0.05° of the right altitude at the printed time, rises and sets take turns, and the Light column agrees with them. At a pole the sun climbs so slowly that a time can still be most of an hour out. The moon's quarters are within three minutes of another series. Neither allows for the slowing of the earth's spin, so by a real clock a quarter can be four minutes late.
+- The almanac itself. Up to 55° from the equator, the sun's times are within a minute of another formula's. Nearer the poles, the sun is within 0.05° of the right altitude at some moment that rounds to the printed time. Rises and sets take turns there, and the Light column agrees with them. Near a pole the sun climbs so slowly that a time can still be most of an hour out. Around 89.9°, where it can graze the horizon for hours, a time or the Light column can be several hours out. The moon's quarters are within three minutes of another series. Neither allows for the slowing of the earth's spin, so by a real clock a quarter can be four minutes late.
