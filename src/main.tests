@@ -1,6 +1,7 @@
 // These tests run the real main on a simulated machine.
 import server/scenarios { CommandResult, read_file, run_command, start_command, write_file }
 import ./from_reports
+import ./month_reports
 import ./sheet_reports
 
 fn with_tool(scene: fn()) { scenarios.run(main, autostart: false, scene) }
@@ -280,5 +281,35 @@ test "a refused sheet isn't annealed" with scenarios {
       expect run_command("--month 2 --from my.sheet --moves 1000")
         == CommandResult { exit_code: 2, stderr: "drumrace: my.sheet: {message}\n" }
     }
+  })
+}
+
+test "a month has its year's sunrises, quarters and minutes" with scenarios {
+  with_tool(() => {
+    (arguments, contents, stdout) = each(
+      (
+        "--year 2030 --month 3 --latitude -81.5 --longitude 15.6 --zone 1",
+        "; nothing is moved\n",
+        month_reports.grazing_sunrise,
+      ),
+      (
+        "--year 2026 --month 4 --latitude 84.72 --longitude 15.6 --zone 1",
+        "\n",
+        month_reports.unbroken_day,
+      ),
+      (
+        "--year 2040 --month 7 --zone -10.340823",
+        "; two constants\r\n2276 60:03\r\n2278 60:08 ; the last byte is a CR\r",
+        month_reports.quarter_at_midnight,
+      ),
+      (
+        "--year 2002 --month 12 --latitude 37.85 --longitude 102.62 --zone 8",
+        ";",
+        month_reports.on_the_half_minute,
+      ),
+    )
+
+    write_file("my.sheet", contents)
+    expect run_command("{arguments} --race my.sheet") == CommandResult { stdout }
   })
 }
