@@ -1,3 +1,4 @@
+import ./emulator { Machine }
 import ./samples
 
 fn pages(request: Request) -> List<Text> { samples.printed_naively(build(request)) }
@@ -25,6 +26,42 @@ test "a year has every date once, in order" {
     expect lines[n + 3 * date.month - 1][..10]
       == "{weekday}{"{date.day}".pad_start(3)} {month[..3]}"
     expect lines[n + 3 * date.month - 2 - date.day] == "{month} 1956"
+  }
+}
+
+// A day's line, and what was in the accumulator after each instruction that went to make it.
+data WorkedDay { line: Text, workings: List<i32> }
+
+fn worked_days(request: Request) -> List<WorkedDay> {
+  program = build(request)
+  var machine = Machine.new(program.image(program.naive_layout()))
+  var days = List<WorkedDay>(), workings = List<i32>(), line_start = 0
+  while not machine.has_halted {
+    _ = machine.step()
+    workings.push(machine.accumulator)
+    line = machine.printed[line_start..].strip_suffix("\n") else continue
+    day = WorkedDay { line: line.utf8_lossy(), workings: replace(edit workings, []) }
+    if date_of(day.line) is not none { days.push(day) }
+    line_start = machine.printed.size
+  }
+
+  days
+}
+
+// A number's last bit only shows in print at a few places, which a drawn request would seldom hit.
+// So the workings have to agree too.
+test "a day has the same line, by the same sums, in its month and in its year" (
+  year: Year,
+  month: Month,
+  place: Place,
+) {
+  alone = worked_days(Request { year, month, place })
+  whole_year = worked_days(Request { year, place })
+  expect alone.size == time.days_in_month(year, month)
+  for n, day in alone {
+    wanted = whole_year[Date { year, month, day: n + 1 }.day_of_year() - 1]
+    expect day.line == wanted.line
+    expect day.workings == wanted.workings
   }
 }
 
