@@ -61,9 +61,10 @@ const shape_names: List<Text> = [
 // `phase_after` takes a fraction of a day to the phase at that time.
 pub type Moon { dials: List<Dial>, phase_after: Label, last_night: Operand, is_southern: Bool }
 
+// It takes up exactly where a run from New Year would be on `first_day`.
 pub fn Moon.new(edit code: Builder, place: Place, first_day: Date) -> Moon {
-  start = orbit.midnight(first_day, place.zone)
-  dials = motions.map(motion => Dial.new(edit code, motion, start))
+  start = orbit.new_year(first_day.year, place.zone)
+  dials = motions.map(motion => Dial.new(edit code, motion, start, first_day.day_of_year() - 1))
   Moon {
     phase_after: phase_subroutine(edit code, dials),
     dials,

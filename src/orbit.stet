@@ -2,7 +2,7 @@
 // and 47. Dates are in days from the epoch, which is noon at Greenwich on 1 January 2000.
 import time { Date }
 import ./builder { Builder, Operand }
-import ./numerics { angle }
+import ./numerics { angle, angle_word }
 
 // An angle that grows steadily. Both fields are in degrees.
 pub data Motion { at_epoch: F64, per_day: F64 }
@@ -16,17 +16,21 @@ pub const mean_elongation = Motion { at_epoch: 297.8501921, per_day: 12.19074911
 pub const moon_anomaly = Motion { at_epoch: 134.9633964, per_day: 13.064992950 }
 pub const moon_from_node = Motion { at_epoch: 93.2720950, per_day: 13.229350240 }
 
-// Returns when a date begins, by a clock that's `zone` hours ahead of Greenwich.
-pub fn midnight(date: Date, zone: F64) -> F64 {
+// Returns when a year begins, by a clock that's `zone` hours ahead of Greenwich.
+pub fn new_year(year: time.Year, zone: F64) -> F64 {
+  date = Date { year, month: 1, day: 1 }
   F64(time.days_between(Date { year: 2000, month: 1, day: 1 }, date)) - 0.5 - zone / 24.0
 }
 
 // A word on the drum that follows a Motion, a day at a time.
 pub type Dial { angle: Operand, per_day: F64 }
 
-pub fn Dial.new(edit code: Builder, motion: Motion, start: F64) -> Dial {
+// The dial is as it would be if it were set at `start`, and advanced `days_gone` times. A day's
+// turn is rounded, so that's not quite the same as setting it on the later day.
+pub fn Dial.new(edit code: Builder, motion: Motion, start: F64, days_gone: Int) -> Dial {
+  setting = angle_word(motion.at_epoch + motion.per_day * start)
   Dial {
-    angle: code.variable(numerics.angle_word(motion.at_epoch + motion.per_day * start)),
+    angle: code.variable(i32.wrap(setting + days_gone * angle_word(motion.per_day))),
     per_day: motion.per_day,
   }
 }

@@ -1,6 +1,7 @@
 // The part of the almanac program that finds dawn, sunrise, sunset and dusk.
 import time { Date }
 import ./builder { Builder, Jump, Operand }
+import ./emulator { Machine }
 import ./numerics { angle, fraction, keep, sine }
 import ./orbit { Dial }
 import ./typing { Typist, print_text }
@@ -38,21 +39,59 @@ pub type Sun {
   last_night: Position,
 }
 
+// It takes up exactly where a run from New Year would be on `first_day`.
 pub fn Sun.new(edit code: Builder, place: Place, first_day: Date) -> Sun {
+  Sun.with_guess(edit code, place, first_day, guess_on(place, first_day))
+}
+
+// `guess` is the true noon from which `start` finds the first midnight.
+fn Sun.with_guess(edit code: Builder, place: Place, first_day: Date, guess: i32) -> Sun {
   noon = (0.5 - place.longitude / 360.0 + place.zone / 24.0).floor_mod(1.0)
-  start = orbit.midnight(first_day, place.zone) + noon
+  start = orbit.new_year(first_day.year, place.zone) + noon
+  days_gone = first_day.day_of_year() - 1
   Sun {
     latitude: place.latitude.to_radians(),
     obliquity: (23.439291 - 0.000000356 * start).to_radians(),
     noon,
-    longitude: Dial.new(edit code, orbit.sun_longitude, start),
-    anomaly: Dial.new(edit code, orbit.sun_anomaly, start),
+    longitude: Dial.new(edit code, orbit.sun_longitude, start, days_gone),
+    anomaly: Dial.new(edit code, orbit.sun_anomaly, start, days_gone),
     last_night: Position {
       middle: code.variable(),
       swing: code.variable(),
-      true_noon: code.variable(),
+      true_noon: code.variable(guess),
     },
   }
+}
+
+// Each midnight is found from the true noon of the one before, and the year's first from 0. Only
+// the machine's own arithmetic gets that right to the last bit, so this runs a small program that
+// goes through the year's midnights, up to the one before `day` begins.
+fn guess_on(place: Place, day: Date) -> i32 {
+  var code = Builder.new()
+  the_sun = Sun.with_guess(edit code, place, Date { year: day.year, month: 1, day: 1 }, 0)
+  days_left = code.variable(i32(day.day_of_year() - 1))
+
+  code.routine_is("calendar")
+  next_day = code.here()
+  code.load(days_left)
+  has_arrived = code.if_zero()
+  code.subtract(:constant(1))
+  code.store(days_left)
+  the_sun.start(edit code)
+  the_sun.advance(edit code)
+  code.go_to(next_day)
+
+  code.land(has_arrived)
+  code.load(the_sun.last_night.true_noon)
+  code.halt()
+
+  program = code.finish(next_day)
+  var machine = Machine.new(program.image(program.naive_layout()))
+  while not machine.has_halted {
+    _ = machine.step() catch fault { panic("the sun's orbit has a bug: {fault}") }
+  }
+
+  machine.accumulator
 }
 
 // This has to run before the first day.
@@ -97,6 +136,10 @@ pub fn Sun.print_day(self, edit code: Builder, typist: Typist) {
 
   code.routine_is("sun's orbit")
   @last_night.set(edit code, tonight)
+  @advance(edit code)
+}
+
+fn Sun.advance(self, edit code: Builder) {
   @longitude.advance(edit code)
   @anomaly.advance(edit code)
 }
