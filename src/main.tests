@@ -313,3 +313,14 @@ test "a month has its year's sunrises, quarters and minutes" with scenarios {
     expect run_command("{arguments} --race my.sheet") == CommandResult { stdout }
   })
 }
+
+test "an empty sheet is refused, and isn't saved over a good one" with scenarios {
+  with_tool(() => {
+    write_file("empty.sheet", "")
+    write_file("my.sheet", "2276 60:03\n")
+    option = each("--race", "--moves 1000 --from")
+    expect run_command("--month 2 {option} empty.sheet{each(" --save my.sheet", "")}")
+      == CommandResult { exit_code: 2, stderr: "drumrace: empty.sheet: the sheet is empty\n" }
+    expect read_file("my.sheet") == "2276 60:03\n"
+  })
+}

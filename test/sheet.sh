@@ -42,6 +42,12 @@ grep -q 'The sheet layout is 3\.' moved
 "$PROGRAM" --race saved --save unread --worst 5000 | head -n 1 > /dev/null
 cmp saved unread
 
+# A command that fails sends no sheet down its pipe, so the next one saves none.
+"$PROGRAM" --from missing --save /dev/stdout 2> /dev/null |
+  exits_with 2 --race /dev/stdin --save again
+grep -q '/dev/stdin: the sheet is empty' errors
+cmp saved again
+
 # A sheet can be of any length.
 { cat saved; yes '; a comment' | head -n 1000000; echo '0 0:0'; } > long
 exits_with 2 --race long
