@@ -44,6 +44,13 @@ const default_seed = 1
 
 type SheetError = unreadable(io.Error) | refused(file: Text, sheet.Refusal) | unwritable(io.Error)
 
+// A sheet is saved in just one way, and never from a file that only seems to place no words.
+claim never uses files except [io.read, io.save_or_print]
+
+claim before io.save_or_print(_, _) {
+  every io.read(_, _) returned contents { sheet.is_intact(contents) }
+}
+
 fn run(options: Options) {
   // Nothing is printed or saved until a given sheet has been accepted.
   claim before io.write_stdout(_) {

@@ -37,9 +37,13 @@ pub fn line(word: Word, at: Address, comment: Str) -> Text {
   "{"{word}".pad_start(4)} {position(at)} ;{comment}"
 }
 
+// An unlisted word stays at its naive address, so a sheet whose lines were lost would pass for the
+// naive layout. A command that fails leaves no bytes at all.
+pub spec fn is_intact(sheet: [u8]) -> Bool { sheet.size > 0 }
+
 // It takes bytes, since a comment needn't be UTF-8.
 pub fn read(program: Program, sheet: [u8]) -> Layout {
-  claim if succeeds { program.can_use(result) }
+  claim if succeeds { is_intact(sheet) and program.can_use(result) }
 
   // No word is moved aside to make room for another.
   claim if succeeds {
