@@ -19,6 +19,7 @@
 13. An older sheet is replaced whole, or left as it was. If a sheet is refused, nothing is saved, and nothing goes to standard output.
 14. Annealing from a sheet never gives a layout that's slower than that sheet, on the almanac that's raced. Unless it gives one with less waiting, every word stays where it was.
 15. The same layout and options give the same result, however the sheet's lines are written or ordered.
+16. A sheet that's empty is refused, and nothing is saved.
 
 ## Other rules
 - The same options give the same report, apart from how long the annealing took. Each seed keeps its layout.

@@ -43,7 +43,7 @@ That's the word's number, which is its naive address, then its track and sector,
 `--from FILE` goes on annealing from a sheet's layout, for this run's year, month and place. The sheet is read as for `--race`, which can't be given too, and ANNEALING has a row for its waiting. Unless a layout with less waiting turns up, the sheet's own is raced and saved, so `--save` can name the same file run after run. The naive layout counts as one: if the sheet loses to it, and no stage catches up, the naive layout is raced and saved.
 
 A sheet is refused, with exit code 2, for the first of these:
-1. It can't be read.
+1. It can't be read, or it's empty, with no bytes at all. One with only blank lines or comments is the naive layout.
 2. A line is malformed, has a word or position that doesn't exist, or repeats a word.
 3. Words share a position, whether they're listed or not.
 4. A table isn't at consecutive addresses, in order. It may run on to the next track, but not from 63:63 to 00:00.

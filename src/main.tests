@@ -191,7 +191,7 @@ test "a refused sheet saves nothing" with scenarios {
 
 test "a sheet that can't be written is reported, after the race" with scenarios {
   with_tool(() => {
-    write_file("my.sheet", "")
+    write_file("my.sheet", "\n")
     expect run_command("--month 2 --race my.sheet --worst 11 --save lost/a") == CommandResult {
       exit_code: 1,
       stdout: sheet_reports.dead_heat,

@@ -15,10 +15,15 @@ pub table Flaw     | message: Str {
 pub data Clash { at: Address, first: Word, second: Word }
 
 // Lines are numbered from 1.
-pub type Refusal = bad_line(number: Size, flaw: Flaw) | clash(Clash) | broken_table(first: Word)
+pub type Refusal =
+  | empty
+  | bad_line(number: Size, flaw: Flaw)
+  | clash(Clash)
+  | broken_table(first: Word)
 
 pub fn Refusal.message(self) -> Text {
   match self {
+    :empty => "the sheet is empty"
     :bad_line(number, flaw) => "line {number}: {flaw.message}"
     :clash(Clash { at, first, second }) => "words {first} and {second} share {position(at)}"
     :broken_table(first) => "the table at word {first} isn't at consecutive addresses, in order"
@@ -64,6 +69,7 @@ pub fn read(program: Program, sheet: [u8]) -> Layout {
     }
   }
 
+  if sheet.is_empty() { fail Refusal.empty }
   places = places_in(sheet, program.size())
   if lowest_clash(places) is some(clash) { fail Refusal.clash(clash) }
   layout = Layout.with_words_at(places)

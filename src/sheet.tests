@@ -10,9 +10,11 @@ fn moved_words(sheet: [u8]) -> List<(Int, Int)> {
 }
 
 test "a sheet moves just the words that it lists" {
-  expect moved_words(each("", "\n \t\r\n", "; 1 02:03", "5 00:05")) == []
+  expect moved_words(each("\n", " ", "\r", ";", "\n \t\r\n", "; 1 02:03", "5 00:05")) == []
   expect moved_words("87 63:63\n1 0:2\n2 0:1\n") == [(1, 2), (2, 1), (87, 4095)]
 }
+
+expect moved_words("") fails Refusal.empty
 
 test "a line can be written in many ways" {
   sheet = each(
