@@ -324,3 +324,22 @@ test "an empty sheet is refused, and isn't saved over a good one" with scenarios
     expect read_file("my.sheet") == "2276 60:03\n"
   })
 }
+
+test "a sheet with a CR inside a line is refused, and isn't saved over" with scenarios {
+  with_tool(() => {
+    (contents, line) = each(
+      ("; my best layout\r2276 60:03\r2278 60:08\r", 1),
+      ("; tuned by hand\r\n\r\n2276 60:03 ; was 35:36\r2278 60:08\r\n3774 60:00\r\n", 3),
+    )
+
+    write_file("my.sheet", contents)
+    option = each("--race", "--moves 1000 --from")
+    expect run_command("--month 2 {option} my.sheet{each(" --save my.sheet", "")}")
+      == CommandResult {
+        exit_code: 2,
+        stderr: "drumrace: my.sheet: line {line}: expected a word's number and its track:sector\n",
+      }
+
+    expect read_file("my.sheet") == contents
+  })
+}
