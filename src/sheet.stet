@@ -43,8 +43,15 @@ pub fn line(word: Word, at: Address, comment: Str) -> Text {
 }
 
 // An unlisted word stays at its naive address, so a sheet whose lines were lost would pass for the
-// naive layout. A command that fails leaves no bytes at all.
-pub spec fn is_intact(sheet: [u8]) -> Bool { sheet.size > 0 }
+// naive layout. A command that fails leaves no bytes at all, and a comment would swallow any lines
+// that follow it after a bare CR.
+pub spec fn is_intact(sheet: [u8]) -> Bool { sheet.size > 0 and has_no_bare_cr(sheet) }
+
+spec fn has_no_bare_cr(text: [u8]) -> Bool {
+  every n in 1..text.size {
+    if text[n - 1] == '\r' { text[n] == '\n' }
+  }
+}
 
 // It takes bytes, since a comment needn't be UTF-8.
 pub fn read(program: Program, sheet: [u8]) -> Layout {

@@ -29,6 +29,40 @@ test "a line can be written in many ways" {
 
 expect moved_words(concat(["1 2:3 ;", [0xff, 0, '\r'], "4 5:6"])) == [(1, 131)]
 
+type Ending = lf | crlf | cr
+
+// A line as an editor shows it, whatever it ends in. The nth moves word n, or else nothing.
+data ShownLine { has_entry: Bool, comment: List<u8>?, ending: Ending }
+
+test "each line that an editor shows is read, or else the sheet is refused" (
+  first: ShownLine,
+  rest: List<ShownLine>,
+) {
+  // The sample's first 13 words aren't in a table.
+  lines = [first] + rest.first_items(12).list()
+  var sheet = List<u8>(), moved = List<(Int, Int)>()
+  for word, line in lines {
+    sheet.extend(if line.has_entry { "{word} 2:{word}" } else { " " })
+    if line.has_entry { moved.push((word, 128 + word)) }
+    if line.comment is some(bytes) {
+      sheet.push(';')
+      sheet.extend(bytes.filter(byte => byte is not '\r' | '\n'))
+    }
+
+    sheet.extend(match line.ending {
+      :lf => "\n"
+      :crlf => "\r\n"
+      :cr => "\r"
+    })
+  }
+
+  if lines[..lines.size - 1].find_where(line => line.ending is :cr) is some(n) {
+    expect moved_words(sheet) fails Refusal.bad_line(n + 1, :malformed)
+  } else {
+    expect moved_words(sheet) == moved
+  }
+}
+
 test "a malformed line is refused" {
   line = each(
     "1",
