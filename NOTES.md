@@ -19,7 +19,7 @@
 13. An older sheet is replaced whole, or left as it was. If a sheet is refused, nothing is saved, and nothing goes to standard output.
 14. Annealing from a sheet never gives a layout that's slower than that sheet, on the almanac that's raced. Unless it gives one with less waiting, every word stays where it was.
 15. The same layout and options give the same result, however the sheet's lines are written or ordered.
-16. A sheet that's empty is refused, and nothing is saved.
+16. A sheet that's empty, or has a CR inside a line, is refused, and nothing is saved.
 
 ## Other rules
 - The same options give the same report, apart from how long the annealing took. Each seed keeps its layout.
@@ -35,6 +35,6 @@
 - Near a pole, the sun can rise after noon or set before it. If it crosses the horizon and goes back between a noon and a midnight, neither event is shown.
 - The moon is shown as it is at the midnight that ends the day, and its picture is mirrored south of the equator. A quarter in a day's last half minute is at 24:00.
 - On a sheet, a wait is charged to the word that's waited for. The run's first fetch is a visit with no wait.
-- A sheet's lines are counted from 1, with blank lines and comments. A comment may hold any bytes. Outside one, a sign, a byte-order mark or a space beside the colon makes a line malformed.
+- A sheet's lines are counted from 1, by their line feeds, with blank lines and comments. A comment may hold any bytes but a CR. Outside one, a sign, a byte-order mark or a space beside the colon makes a line malformed.
 - The sheet is saved after the report is printed, so a sheet that can't be written doesn't cost the report. If output is lost before the race is run, the command stops and saves nothing. If it's lost later, the sheet is still saved.
 - The exit code is 2 for a bad option or a refused sheet, 1 if output was lost or the sheet can't be written, and 141 if the output's reader went away.

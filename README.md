@@ -44,7 +44,7 @@ That's the word's number, which is its naive address, then its track and sector,
 
 A sheet is refused, with exit code 2, for the first of these:
 1. It can't be read, or it's empty, with no bytes at all. One with only blank lines or comments is the naive layout.
-2. A line is malformed, has a word or position that doesn't exist, or repeats a word.
+2. A line is malformed, has a word or position that doesn't exist, or repeats a word. A CR makes its line malformed, even in a comment, unless it's right before a line feed or is the sheet's last byte.
 3. Words share a position, whether they're listed or not.
 4. A table isn't at consecutive addresses, in order. It may run on to the next track, but not from 63:63 to 00:00.
 
@@ -105,7 +105,7 @@ Getting a sheet from or to its file is only tested. That includes reading lines 
 - An instruction decodes to what was encoded.
 
 **Checked on every run,** which stops if one fails:
-- The proofs rest on these. The program never reads or writes an instruction, or obeys a number, and its tables don't overlap. In the profiled run, no index leaves its table. Before annealing, the profile is checked for visits to blank words. No comment on a saved sheet has a line feed.
+- The proofs rest on these. The program never reads or writes an instruction, or obeys a number, and its tables don't overlap. In the profiled run, no index leaves its table. Before annealing, the profile is checked for visits to blank words. No comment on a saved sheet has a line feed or a CR.
 - These repeat what's proved. Tables are whole when the drum is loaded, the running cost equals a full recalculation after each stage, that cost equals the waiting in the race, and both layouts print the same almanac.
 
 **Only tested:**

@@ -35,7 +35,7 @@ pub fn position(at: Address) -> Text {
 }
 
 pub fn line(word: Word, at: Address, comment: Str) -> Text {
-  require not comment.has('\n')
+  require not comment.has('\n') and not comment.has('\r')
   claim is_line_for(result, word, at) and not result.has('\n')
 
   proof numbers_read_back(word, at)
@@ -86,7 +86,7 @@ pub fn read(program: Program, sheet: [u8]) -> Layout {
 
 // Returns each word's address, which is its naive one if it isn't listed.
 fn places_in(sheet: [u8], word_count: Size) -> List<Address> {
-  claim if succeeds { result.size == word_count }
+  claim if succeeds { result.size == word_count and has_no_bare_cr(sheet) }
   claim every saved: Layout {
     if records(sheet, saved, word_count) {
       succeeds and every word, at in result { at == saved.addresses[word] }
@@ -96,6 +96,7 @@ fn places_in(sheet: [u8], word_count: Size) -> List<Address> {
   var places: List<Address> = List.filled_by(word_count, word => u16(word))
   var is_listed = List.filled(word_count, false)
   for n, line in sheet.split('\n') {
+    invariant every earlier in 0..n { has_no_bare_cr(sheet.parts('\n')[earlier]) }
     invariant every saved: Layout {
       if records(sheet, saved, word_count) {
         every word in 0..word_count {
@@ -104,7 +105,7 @@ fn places_in(sheet: [u8], word_count: Size) -> List<Address> {
       }
     }
 
-    fields = fields_of(line)
+    fields = fields_of(line) else fail Refusal.bad_line(n + 1, :malformed)
     if fields.is_empty() { continue }
 
     entry = entry_in(fields) else fail Refusal.bad_line(n + 1, :malformed)
@@ -115,21 +116,25 @@ fn places_in(sheet: [u8], word_count: Size) -> List<Address> {
     is_listed[entry.word] = true
   }
 
+  proof lines_show_every_bare_cr(sheet)
   places
 }
 
 const blanks = ascii_set(" \t")
 
-// Returns a line without its CR, its comment and the blanks at each end.
-fn fields_of(line: [u8]) -> [u8] {
-  claim result.size <= line.size
+// Returns a line without its CR, its comment and the blanks at each end, or none if there's a CR
+// before its end.
+fn fields_of(line: [u8]) -> [u8]? {
+  claim if result is some(fields) { fields.size <= line.size and has_no_bare_cr(line) }
   claim every word: Word {
     every at: Address {
       if is_line_for(line, word, at) { result == fields_for(word, at) }
     }
   }
 
-  (before_comment, _) = (line.strip_suffix("\r") else line).cut(';')
+  text = line.strip_suffix("\r") else line
+  if text.has('\r') { return none }
+  (before_comment, _) = text.cut(';')
   before_comment.trim_chars(blanks)
 }
 

@@ -27,7 +27,7 @@ test "a line can be written in many ways" {
   expect moved_words(sheet) == [(1, 131)]
 }
 
-expect moved_words(concat(["1 2:3 ;", [0xff, 0, '\r'], "4 5:6"])) == [(1, 131)]
+expect moved_words(concat(["1 2:3 ;", [0xff, 0, 0x0b, 0x0c, 0x85], "4 5:6"])) == [(1, 131)]
 
 type Ending = lf | crlf | cr
 
@@ -87,6 +87,11 @@ test "a malformed line is refused" {
     "1\r2:3",
     "1 2:3\r\r",
     "1 2:3\r;",
+    "1 2:3 ;\r4 5:6",
+    ";\r\r",
+    "\r\r",
+    "\r ",
+    "88 2:3 ;\r ",
     "1 ;2:3",
     "# note",
   )

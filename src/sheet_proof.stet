@@ -14,7 +14,10 @@ pub spec fn records(sheet: [u8], layout: Layout, word_count: Int) -> Bool {
 
 pub spec fn is_line_for(text: [u8], word: Word, at: Address) -> Bool {
   start = padded_fields(word, at)
-  text.size > start.size and text[..start.size] == start and text[start.size] == ';'
+  text.size > start.size
+    and text[..start.size] == start
+    and text[start.size] == ';'
+    and not text.has('\r')
 }
 
 spec fn padded_fields(word: Word, at: Address) -> [u8] {
@@ -68,4 +71,14 @@ proof fn a_line_is_added(sheet: [u8], added: [u8]) {
 
   end = sheet.find_or_end('\n')
   if end < sheet.size { a_line_is_added(sheet[end + 1..], added) }
+}
+
+proof fn lines_show_every_bare_cr(sheet: [u8]) {
+  require every line in sheet.parts('\n') { has_no_bare_cr(line) }
+  decreases sheet.size
+
+  claim has_no_bare_cr(sheet)
+
+  end = sheet.find_or_end('\n')
+  if end < sheet.size { lines_show_every_bare_cr(sheet[end + 1..]) }
 }
