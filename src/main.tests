@@ -343,3 +343,13 @@ test "a sheet with a CR inside a line is refused, and isn't saved over" with sce
     expect read_file("my.sheet") == contents
   })
 }
+
+test "a sheet is saved though the report has no reader" with scenarios {
+  with_tool(() => {
+    expect run_command("--month 2 --moves 3000 --save read.sheet").exit_code == 0
+    process = start_command("--month 2 --moves 3000 --save unread.sheet")
+    process.close_output()
+    expect process.wait_for_exit(1m) == 141 and process.stderr() == ""
+    expect read_file("unread.sheet") is some(saved) and saved == read_file("read.sheet")
+  })
+}
