@@ -73,6 +73,10 @@ fn run(options: Options) {
     last Race.run returned raced and raced.rival.waiting() == counted.cost(saved)
   }
 
+  // With --save, lost output doesn't end the job before the sheet is saved. Without it, it does.
+  claim if options.save is not none and (succeeds or fails io.Error) { save_sheet returned _ }
+  claim before Race.run(_, _, _) { options.save is not none or io.write_stdout never failed }
+
   place = Place { latitude: options.latitude, longitude: options.longitude, zone: options.zone }
   request = Request { year: options.year, month: options.month, place }
   program = almanac.build(request)

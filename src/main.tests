@@ -1,4 +1,5 @@
 // These tests run the real main on a simulated machine.
+import system { FakeDisk, FakeEnv, FakeStdout }
 import server/scenarios { CommandResult, read_file, run_command, start_command, write_file }
 import ./from_reports
 import ./month_reports
@@ -352,4 +353,27 @@ test "a sheet is saved though the report has no reader" with scenarios {
     expect process.wait_for_exit(1m) == 141 and process.stderr() == ""
     expect read_file("unread.sheet") is some(saved) and saved == read_file("read.sheet")
   })
+}
+
+test "the same sheet is saved, whichever of the report's writes is the first to be lost"
+    with Env = FakeEnv.new(),
+      Stdout, Console = FakeStdout.new(),
+      Fs, Disk, FileInfo, FileControl = FakeDisk.new() {
+  Fs.files["old.sheet"] = copy "5 61:5".bytes
+  job = each("--moves 3000", "--from old.sheet --moves 3000", "--race old.sheet")
+  Env.arguments = "--month 2 {job} --save my.sheet".words().map(word => "{word}")
+  expect main() == 0
+  wanted = io.read("my.sheet")
+  io.remove("my.sheet")
+
+  writes = Stdout.write_unbuffered.calls.size
+  written = each(0..writes)
+  (reason, exit_code) = each((system.FsError.closed, 141), (system.FsError.full, 1))
+  for _ in 0..written { Stdout.write_unbuffered.answer_next(:done) }
+  Stdout.write_unbuffered.answer_next(:failed(reason))
+  expect main() == exit_code
+  expect io.read("my.sheet") == wanted
+
+  // The report just ends, and doesn't go on after a gap.
+  expect Stdout.write_unbuffered.calls.size == writes + written + 1
 }
