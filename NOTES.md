@@ -20,6 +20,7 @@
 14. Annealing from a sheet never gives a layout that's slower than that sheet, on the almanac that's raced. Unless it gives one with less waiting, every word stays where it was.
 15. The same layout and options give the same result, however the sheet's lines are written or ordered.
 16. A sheet that's empty, or has a CR inside a line, is refused, and nothing is saved.
+17. What `--save` writes never depends on whether the report is read.
 
 ## Other rules
 - The same options give the same report, apart from how long the annealing took. Each seed keeps its layout.
@@ -36,5 +37,5 @@
 - The moon is shown as it is at the midnight that ends the day, and its picture is mirrored south of the equator. A quarter in a day's last half minute is at 24:00.
 - On a sheet, a wait is charged to the word that's waited for. The run's first fetch is a visit with no wait.
 - A sheet's lines are counted from 1, by their line feeds, with blank lines and comments. A comment may hold any bytes but a CR. Outside one, a sign, a byte-order mark or a space beside the colon makes a line malformed.
-- The sheet is saved after the report is printed, so a sheet that can't be written doesn't cost the report. If output is lost before the race is run, the command stops and saves nothing. If it's lost later, the sheet is still saved.
-- The exit code is 2 for a bad option or a refused sheet, 1 if output was lost or the sheet can't be written, and 141 if the output's reader went away.
+- The sheet is saved after the report is printed, so a sheet that can't be written doesn't cost the report. Once output is lost, no more of the report is written.
+- The exit code is 2 for a bad option or a refused sheet, 1 if output was lost or the sheet can't be written, and 141 if the output's reader went away. If both the output and the sheet are lost, it's 1, and each has its usual message. That goes for a sheet that's saved to `/dev/stdout` too.

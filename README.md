@@ -29,7 +29,7 @@ Some waiting can't be placed away. A number that's stored and then needed again 
     tmp/drumrace --race my.sheet --year 1969 --worst 10
     tmp/drumrace --from my.sheet --year 1969 --save my.sheet
 
-`--save FILE` writes the layout that raced the naive one, with a line for each word. An older sheet is replaced whole, or left as it was.
+`--save FILE` writes the layout that raced the naive one, with a line for each word. An older sheet is replaced whole, or left as it was. If the report is lost, as with `| head` or a full disk, the job still finishes and saves the same sheet. Without `--save`, it stops at once.
 
        4 00:04 ;    143     8866  load 33:02+i next 00:05 (printing times)
     2554 39:58 ;    896    27392  variable 0

@@ -8,6 +8,7 @@ import ./anneal
 import ./breakdown { breakdown }
 import ./layout { Layout }
 import ./listing
+import ./output { Output }
 import ./profile { Profile }
 import ./program { Program }
 import ./race { Race, Rival }
@@ -45,9 +46,9 @@ const default_seed = 1
 type SheetError = unreadable(io.Error) | refused(file: Text, sheet.Refusal) | unwritable(io.Error)
 
 // A sheet is saved in just one way, and never from a file that only seems to place no words.
-claim never uses files except [io.read, io.save_or_print]
+claim never uses files except [io.read, save_sheet]
 
-claim before io.save_or_print(_, _) {
+claim before save_sheet(_, _) {
   every io.read(_, _) returned contents { sheet.is_intact(contents) }
 }
 
@@ -87,7 +88,10 @@ fn run(options: Options) {
   }
 
   profile = Profile.of(program)
-  io.write_stdout(report.introduction(request, program, profile))
+
+  // The layout is worth saving even if the report has no reader.
+  var out = Output.new(must_finish: options.save is not none)
+  out.write(report.introduction(request, program, profile))
 
   rival = match given {
     some(layout) if options.race is not none => Rival {
@@ -96,6 +100,7 @@ fn run(options: Options) {
       cost: profile.waiting(layout),
     }
     else => anneal_and_report(
+      edit out,
       program,
       profile,
       given,
@@ -111,18 +116,21 @@ fn run(options: Options) {
     results.add(report.costliest_waits(program, profile, rival.layout, race, count))
   }
 
-  // The layout is worth saving even if the results have no reader.
-  var lost_output: io.Error? = none
-  io.write_stdout(results) catch e { lost_output = e }
+  out.write(results)
   if options.save is some(file) {
-    save_sheet(file.path(), listing.whole_sheet(program, profile, rival.layout))
+    save_sheet(file.path(), listing.whole_sheet(program, profile, rival.layout)) catch e {
+      // The exit code is the sheet's, but lost output still has its message.
+      if out.lost is some(lost) { _ = report_lost_output(lost) }
+      fail SheetError.unwritable(e)
+    }
   }
 
-  if lost_output is some(e) { fail e }
+  if out.lost is some(e) { fail e }
 }
 
 // Prints the ANNEALING section as it goes.
 fn anneal_and_report(
+  edit out: Output,
   program: Program,
   profile: Profile,
   given: Layout?,
@@ -130,26 +138,52 @@ fn anneal_and_report(
   seed: Int,
 ) -> Rival {
   proved require if given is some(layout) { program.can_use(layout) }
+  claim if succeeds {
+    result.cost == profile.cost(result.layout)
+      and result.cost <= profile.cost(program.naive_layout())
+  }
+
+  claim if succeeds and given is some(layout) {
+    result.layout == layout or result.cost < profile.cost(layout)
+  }
+
+  claim fails == (not out.must_finish and io.write_stdout failed _)
 
   naive_cost = profile.waiting(program.naive_layout())
-  io.write_stdout(report.cooling_heading(naive_cost, given.map(layout => profile.waiting(layout))))
+  out.write(report.cooling_heading(naive_cost, given.map(layout => profile.waiting(layout))))
   start = Clock.monotonic()
   annealed = anneal.anneal(program, profile, given, moves, seed, stage => {
+    invariant out.must_finish == old out.must_finish
+
     row = report.cooling_stage(stage, naive_cost)
-    if not row.is_empty() { io.write_stdout(row) }
+    if not row.is_empty() { out.write(row) }
   })
 
-  io.write_stdout(report.cooling_summary(moves, Clock.monotonic() - start, annealed.cost))
+  out.write(report.cooling_summary(moves, Clock.monotonic() - start, annealed.cost))
   Rival { origin: :annealed, layout: annealed.layout, cost: annealed.cost }
 }
 
 fn load_sheet(program: Program, path: Path, name: Str) -> Layout {
+  claim if succeeds {
+    program.can_use(result) and every io.read(_, _) returned contents { sheet.is_intact(contents) }
+  }
+
   contents = io.read(path) catch e { fail SheetError.unreadable(e) }
   sheet.read(program, contents) catch refusal { fail SheetError.refused(name, refusal) }
 }
 
 fn save_sheet(path: Path, contents: Str) {
-  io.save_or_print(path, add => add(contents)) catch e { fail SheetError.unwritable(e) }
+  // For these names, `save_or_print` would end the command with no message if the reader had left.
+  if path.display() is "/dev/stdout" | "/dev/fd/1" {
+    io.write_stdout(contents) catch e { fail io.error(path, e.reason) }
+  } else {
+    io.save_or_print(path, add => add(contents))
+  }
+}
+
+fn report_lost_output(error: io.Error) -> u8 {
+  if error.reason is :closed { return 141 }  // The reader has left, as `head` does.
+  io.report(1, "drumrace: output was lost: {error}")
 }
 
 fn report_sheet_error(error: SheetError) -> u8 {
@@ -172,8 +206,7 @@ fn main() -> u8 {
     run(options)
   } catch failure {
     return match failure {
-      io.Error(e) if e.reason is :closed => 141  // The reader has left, as `head` does.
-      io.Error(e) => io.report(1, "drumrace: output was lost: {e}")
+      io.Error(e) => report_lost_output(e)
       SheetError(e) => report_sheet_error(e)
       else => panic("the almanac program has a bug: {failure}")
     }
