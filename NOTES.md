@@ -1,7 +1,7 @@
 # Notes
 
 ## Open questions
-- Should `--from` ever race a layout that loses to the naive one? The ticket keeps the sheet's own layout unless one with less waiting turns up, but a sheet may lose, and rule 8 says that an annealed layout never does. For now the rule stands, and the naive layout counts as one that has turned up. So if a sheet loses, and too few moves are tried to catch up, the naive layout is raced, and `--save` writes it, even over that sheet.
+None.
 
 ## Rules that must always hold
 1. Both layouts print the same almanac.
@@ -21,10 +21,11 @@
 15. The same layout and options give the same result, however the sheet's lines are written or ordered.
 16. A sheet that's empty, or has a CR inside a line, is refused, and nothing is saved.
 17. What `--save` writes never depends on whether the report is read.
+18. A day has the same line, whether its month or its whole year is asked for.
 
 ## Other rules
 - The same options give the same report, apart from how long the annealing took. Each seed keeps its layout.
-- The almanac covers 1900 to 2100, and ignores the slowing of the earth's spin. Its limits near the poles are those in README.md.
+- The almanac covers 1900 to 2100, and ignores the slowing of the earth's spin. Its limits near the poles and at New Year are those in README.md.
 - If neither a stage nor the `--from` sheet beats the naive layout, the race is a dead heat.
 - Under ANNEALING, no bar is drawn longer than the naive one's. A sheet or a stage that waits longer has a full bar, and its true figure.
 - The profile is of the same run that's raced.

@@ -24,6 +24,8 @@ By default it tabulates 1957 at Greenwich, and tries ten million moves, which ta
 
 Some waiting can't be placed away. A number that's stored and then needed again has to come round first, and a long table's entries are all over the track.
 
+`--month` prints the very page that the whole year has for that month. But each year is worked out afresh, so two years can disagree about the midnight between them. If the sun only just grazes the horizon then, or the altitude of dawn and dusk, an event can be lost or gained. That takes a latitude within about 0.0001° of where it grazes: at `--latitude -66.132`, the sun sets on 31 December 1997, and again on 1 January with no rise between. A moon's quarter that's within a fraction of a second of that midnight can be lost too, as the full moon that ends 2009 is with `--zone 4.743472`.
+
 ## Coding sheets
     tmp/drumrace --save my.sheet
     tmp/drumrace --race my.sheet --year 1969 --worst 10
@@ -41,6 +43,11 @@ That's the word's number, which is its naive address, then its track and sector,
 `--race FILE` races a sheet's layout as it stands, so it takes no `--moves` or `--seed`, and it may lose. Any sheet serves for any year, month and place, and `--save` may name the same file. Only each line's number and `track:sector` are read, in decimal, with spaces or tabs between them. Blank lines and anything from `;` on are ignored, and lines can come in any order and end in CRLF. An unlisted word stays at its naive address, so a few lines make a sheet.
 
 `--from FILE` goes on annealing from a sheet's layout, for this run's year, month and place. The sheet is read as for `--race`, which can't be given too, and ANNEALING has a row for its waiting. Unless a layout with less waiting turns up, the sheet's own is raced and saved, so `--save` can name the same file run after run. The naive layout counts as one: if the sheet loses to it, and no stage catches up, the naive layout is raced and saved.
+
+Keep a copy of a sheet that you value before you save over it or anneal from it:
+- **Saving writes a fresh sheet.** The old one's comments are lost, and so is any edit that's made to it during the run.
+- **`--from` serves only this run's almanac.** Words that it never visits don't keep their places, so annealing for a polar June can triple a sheet's waiting on another almanac.
+- **Repeating `--from` with one seed soon stops helping,** since a run that finds nothing is repeated exactly. Try another `--seed`.
 
 A sheet is refused, with exit code 2, for the first of these:
 1. It can't be read, or it's empty, with no bytes at all. One with only blank lines or comments is the naive layout.
@@ -93,6 +100,8 @@ The proofs are about runs that finish. They don't rule out a run that stops with
 - **The same addresses always give the same layout.** That rewriting or reordering a sheet's lines gives the same addresses, report and saved sheet is only tested.
 - **Annealing from a sheet never gives a slower layout,** on the almanac that's raced. The raced layout either waits less than the one that was loaded, or has every word in the same place. That `--from` starts its moves from the sheet, and that `--race` makes none, are only tested.
 - **No report is printed, and nothing is saved, if loading a sheet fails.**
+- **A sheet that's empty, or has a CR inside a line, is refused,** and nothing is saved.
+- **With `--save`, lost output doesn't end the job before the sheet is saved.** Without it, no race is run once output is lost. That it's the same sheet as a whole run saves, and the exit codes and messages, are only tested.
 - **A saved sheet reads back.** The text that's made for a layout is accepted for the same almanac, with each word where it was, and waits as long as the raced layout did. That it's the very layout that was raced is only tested.
 - **The words' visits add up to the profile's, and their waits to the race's waiting.** Which word each goes to is only tested.
 
@@ -112,6 +121,7 @@ Getting a sheet from or to its file is only tested. That includes reading lines 
 - The annealer makes the same moves as a plain one that's kept in the tests, on generated programs, on made-up profiles and on a month's almanac, and from shuffled sheets of small programs. That covers choosing a move and the Metropolis rule, which no rule above depends on. Four whole reports are pinned to those of the untuned annealer.
 - The emulator's arithmetic and each operation's time match a separate machine that turns the drum one word at a time, on generated programs and on both layouts of a month's almanac.
 - Any sheet serves for any year, month and place, since generated requests change only the values of the program's numbers.
+- A day has the same line in its month and in its year, and the machine works it out by the same sums, on generated years, months and places.
 - A sheet's contents column, and the choice and order of the costliest waits. Each word's visits and waits match a watched run of the emulator.
 - An older sheet is replaced whole or left alone, through simulated kills, power cuts, disk failures and a second run that saves at once.
-- The almanac itself. Up to 55° from the equator, the sun's times are within a minute of another formula's. Nearer the poles, the sun is within 0.05° of the right altitude at some moment that rounds to the printed time. Rises and sets take turns there, and the Light column agrees with them. Near a pole the sun climbs so slowly that a time can still be most of an hour out. Around 89.9°, where it can graze the horizon for hours, a time or the Light column can be several hours out. The moon's quarters are within three minutes of another series. Neither allows for the slowing of the earth's spin, so by a real clock a quarter can be four minutes late.
+- The almanac itself. Up to 55° from the equator, the sun's times are within a minute of another formula's. Nearer the poles, the sun is within 0.05° of the right altitude at some moment that rounds to the printed time. Within a year, rises and sets take turns there, and the Light column agrees with them. Near a pole the sun climbs so slowly that a time can still be most of an hour out. Around 89.9°, where it can graze the horizon for hours, a time or the Light column can be several hours out. The moon's quarters are within three minutes of another series. Neither allows for the slowing of the earth's spin, so by a real clock a quarter can be four minutes late.
