@@ -183,6 +183,7 @@ fn running_counts(profile: Profile, pieces: Pieces, end: End) -> List<u32> {
       counts[word] == listed(pieces, steps, end, word)
     }
 
+    // The counts that are done have become running totals.
     invariant every word in 1..done + 1 {
       counts[word] == counts[word - 1] + listed(pieces, steps, end, word)
     }

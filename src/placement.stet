@@ -116,7 +116,6 @@ pub fn Placement.try_table(
   origin = @layout.addresses[table.first]
   if base == origin or not @would_fit(table, base) { return false }
 
-  proof spots_give_the_cost(@links, @spots, @layout)
   spec before = @layout
   var rise = 0
   for step in 0..table.size {

@@ -141,8 +141,4 @@ proof fn the_track_stays_known(
   }
 
   claim after.knows_the_track(next, layout, track, now_traded, sent + 1, queued)
-
-  prove every sector in 0..drum.sectors {
-    has_bit(now_traded, sector) == (has_bit(traded, sector) or (has_traded and sector == to))
-  }
 }
