@@ -5,7 +5,7 @@ import ./from_reports
 import ./month_reports
 import ./sheet_reports
 
-fn with_tool(scene: fn()) { scenarios.run(main, autostart: false, scene) }
+pub fn with_tool(scene: fn()) { scenarios.run(main, autostart: false, scene) }
 
 test "the annealed layout wins the race" with scenarios {
   with_tool(() => {
@@ -105,35 +105,6 @@ test "a sheet is raced as it stands, and may lose" with scenarios {
   })
 }
 
-test "a sheet is refused for the first of its faults" with scenarios {
-  with_tool(() => {
-    option = each("--race", "--from")
-    broken = "the table at word 3708 isn't at consecutive addresses, in order"
-    for (contents, message) in [
-      ("9 00:20\n4 00:05\n3709 60:00\n", "words 4 and 5 share 00:05"),
-      ("3713 60:01\n3709 57:62\n3710 57:61\n", broken),
-      ("0 60:00\n1 60:01\n3708 63:62\n3709 63:63\n3710 00:00\n3711 00:01\n", broken),
-      (
-        "4 00:05\n; the last word is 3773\n3774 60:00\n5 60:64\n",
-        "line 3: the program has no such word",
-      ),
-    ] {
-      write_file("my.sheet", contents)
-      expect run_command("--month 2 {option} my.sheet")
-        == CommandResult { exit_code: 2, stderr: "drumrace: my.sheet: {message}\n" }
-    }
-  })
-}
-
-test "a sheet that can't be read is named" with scenarios {
-  with_tool(() => {
-    expect run_command("{each("--race", "--month 2 --from")} lost.sheet") == CommandResult {
-      exit_code: 2,
-      stderr: "drumrace: can't read the sheet \"lost.sheet\": no such file or folder\n",
-    }
-  })
-}
-
 test "the annealer's options can't go with a sheet, even at their defaults" with scenarios {
   with_tool(() => {
     write_file("my.sheet", "")
@@ -178,15 +149,6 @@ test "a sheet can be saved over the one that was raced" with scenarios {
     expect lines.size == 3774 and lines.count(line => line.ends_with(" start")) == 1
     expect lines[4] == "   4 00:04 ;    143     8866  load 33:02+i next 61:05 (printing times)"
     expect lines[2554] == "2554 39:58 ;    896    27392  variable 0"
-  })
-}
-
-test "a refused sheet saves nothing" with scenarios {
-  with_tool(() => {
-    write_file("my.sheet", "4 0:5")
-    option = each("--race", "--from")
-    expect run_command("{option} my.sheet --save {each("my", "new")}.sheet").exit_code == 2
-    expect read_file("my.sheet") == "4 0:5" and read_file("new.sheet") is none
   })
 }
 
@@ -271,20 +233,6 @@ test "a sheet can't be both raced and annealed from" with scenarios {
   })
 }
 
-test "a refused sheet isn't annealed" with scenarios {
-  with_tool(() => {
-    for (contents, message) in [
-      ("; word 9 is listed twice\n9 63:09\n\n9 63:10\n", "line 4: that word is already listed"),
-      ("100 00:17\n", "words 17 and 100 share 00:17"),
-      ("3713 63:01\n", "the table at word 3712 isn't at consecutive addresses, in order"),
-    ] {
-      write_file("my.sheet", contents)
-      expect run_command("--month 2 --from my.sheet --moves 1000")
-        == CommandResult { exit_code: 2, stderr: "drumrace: my.sheet: {message}\n" }
-    }
-  })
-}
-
 test "a month has its year's sunrises, quarters and minutes" with scenarios {
   with_tool(() => {
     (arguments, contents, stdout) = each(
@@ -312,36 +260,6 @@ test "a month has its year's sunrises, quarters and minutes" with scenarios {
 
     write_file("my.sheet", contents)
     expect run_command("{arguments} --race my.sheet") == CommandResult { stdout }
-  })
-}
-
-test "an empty sheet is refused, and isn't saved over a good one" with scenarios {
-  with_tool(() => {
-    write_file("empty.sheet", "")
-    write_file("my.sheet", "2276 60:03\n")
-    option = each("--race", "--moves 1000 --from")
-    expect run_command("--month 2 {option} empty.sheet{each(" --save my.sheet", "")}")
-      == CommandResult { exit_code: 2, stderr: "drumrace: empty.sheet: the sheet is empty\n" }
-    expect read_file("my.sheet") == "2276 60:03\n"
-  })
-}
-
-test "a sheet with a CR inside a line is refused, and isn't saved over" with scenarios {
-  with_tool(() => {
-    (contents, line) = each(
-      ("; my best layout\r2276 60:03\r2278 60:08\r", 1),
-      ("; tuned by hand\r\n\r\n2276 60:03 ; was 35:36\r2278 60:08\r\n3774 60:00\r\n", 3),
-    )
-
-    write_file("my.sheet", contents)
-    option = each("--race", "--moves 1000 --from")
-    expect run_command("--month 2 {option} my.sheet{each(" --save my.sheet", "")}")
-      == CommandResult {
-        exit_code: 2,
-        stderr: "drumrace: my.sheet: line {line}: expected a word's number and its track:sector\n",
-      }
-
-    expect read_file("my.sheet") == contents
   })
 }
 
