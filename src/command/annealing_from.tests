@@ -1,5 +1,23 @@
-// Whole reports of runs with --from, and of a race with what one saved, as the owner gave them.
-pub const tuned_by_hand = """
+// Runs with --from. Each whole report follows the test that prints it.
+import server/scenarios { CommandResult, run_command, write_file }
+import ../main { with_tool }
+import ./racing { losing_sheet }
+
+test "with no moves, annealing from a sheet races the sheet's own layout" with scenarios {
+  with_tool(() => {
+    write_file(
+      "my.sheet",
+      "; tuned by hand\n2276 60:03\n2278 60:08\n2279 60:12\n14 00:07\n7 00:14\n5 61:00\n"
+        + "3165 62:50\n",
+    )
+
+    launch = "--year 1969 --month 7 --latitude 28.6 --longitude -80.6 --zone -4"
+    expect run_command("{launch} --from my.sheet --moves 0 --save my.sheet --worst 3")
+      == CommandResult { stdout: tuned_by_hand_report }
+  })
+}
+
+const tuned_by_hand_report = """
   THE MERIDIAN DRUM COMPUTER
     64 tracks of 64 words, and a revolution every 16ms
     Program: an almanac for 1969 at 28.6°N 80.6°W, GMT-4
@@ -104,7 +122,17 @@ pub const tuned_by_hand = """
 
   """
 
-pub const tied = """
+test "a sheet that ties with the naive layout is the one that's raced and saved" with scenarios {
+  with_tool(() => {
+    write_file("my.sheet", "2554 63:58 ; another track, and the same sector\n")
+    expect run_command("--month 2 --from my.sheet --moves 0 --seed 5 --save new.sheet --worst 2")
+      == CommandResult { stdout: tied_report }
+    expect run_command("--month 3 --race new.sheet --worst 2")
+      == CommandResult { stdout: tied_and_raced_again_report }
+  })
+}
+
+const tied_report = """
   THE MERIDIAN DRUM COMPUTER
     64 tracks of 64 words, and a revolution every 16ms
     Program: an almanac for 1957 at 51.48°N 0°E, GMT+0
@@ -202,7 +230,7 @@ pub const tied = """
 
   """
 
-pub const tied_and_raced_again = """
+const tied_and_raced_again_report = """
   THE MERIDIAN DRUM COMPUTER
     64 tracks of 64 words, and a revolution every 16ms
     Program: an almanac for 1957 at 51.48°N 0°E, GMT+0
@@ -296,3 +324,18 @@ pub const tied_and_raced_again = """
     Word times spent waiting: naive 3,993,788, sheet 3,993,788.
 
   """
+
+test "annealing from a sheet that loses is no slower than the naive layout" with scenarios {
+  with_tool(() => {
+    write_file("my.sheet", losing_sheet)
+    result = run_command("--month 2 --from my.sheet --moves 0")
+    expect result.exit_code == 0
+    for wanted in [
+      "        sheet              {"█".repeat(40)} 56,530\n",
+      "The best layout waits for 56,432 revolutions.\n",
+      "It's a dead heat.\n",
+    ] {
+      expect result.stdout.contains(wanted)
+    }
+  })
+}

@@ -1,6 +1,19 @@
-// Whole reports of races with coding sheets, as the owner gave them.
+// Races with --race. Each whole report follows the test that prints it.
+import server/scenarios { CommandResult, run_command, write_file }
+import ../main { with_tool }
 
-pub const losing = """
+pub const losing_sheet =
+  "3708 60:62\n3709 60:63\n3710 61:00\n3711 61:01\n3 62:02\n5 62:04\n7 62:06\n9 62:08\n"
+    + "12 62:11\n14 62:13\n2554 63:20\n2550 63:21\n2556 63:19\n"
+
+test "a sheet is raced as it stands, and may lose" with scenarios {
+  with_tool(() => {
+    write_file("my.sheet", losing_sheet)
+    expect run_command("--month 2 --race my.sheet") == CommandResult { stdout: losing_report }
+  })
+}
+
+const losing_report = """
   THE MERIDIAN DRUM COMPUTER
     64 tracks of 64 words, and a revolution every 16ms
     Program: an almanac for 1957 at 51.48°N 0°E, GMT+0
@@ -89,7 +102,27 @@ pub const losing = """
 
   """
 
-pub const dead_heat = """
+test "a sheet that moves nothing ties, and shows the naive layout's costliest waits"
+    with scenarios {
+  with_tool(() => {
+    write_file("my.sheet", "; nothing is moved\n\n")
+    expect run_command("--month 2 --race my.sheet --worst 11")
+      == CommandResult { stdout: dead_heat_report }
+  })
+}
+
+test "a sheet that can't be written is reported, after the race" with scenarios {
+  with_tool(() => {
+    write_file("my.sheet", "\n")
+    expect run_command("--month 2 --race my.sheet --worst 11 --save lost/a") == CommandResult {
+      exit_code: 1,
+      stdout: dead_heat_report,
+      stderr: "drumrace: can't write the sheet \"lost/a\": no such file or folder\n",
+    }
+  })
+}
+
+const dead_heat_report = """
   THE MERIDIAN DRUM COMPUTER
     64 tracks of 64 words, and a revolution every 16ms
     Program: an almanac for 1957 at 51.48°N 0°E, GMT+0
@@ -190,7 +223,22 @@ pub const dead_heat = """
 
   """
 
-pub const winning = """
+test "a sheet that's written by hand can win" with scenarios {
+  with_tool(() => {
+    write_file(
+      "my.sheet",
+      "; two constants, each just after its instruction\r\n2278 60:8\r\n"
+        + "\t2276\t060:03 ; was 35:36\r\n\r\n; two words trade places\r\n"
+        + "  14 00:07 ;    143     4749  halt\r\n7 0:14\r\n2279 60:12\r\n5 61:00\r\n3165 62:50",
+    )
+
+    launch = "--year 1969 --month 7 --latitude 28.6 --longitude -80.6 --zone -4"
+    expect run_command("{launch} --race my.sheet --worst 3")
+      == CommandResult { stdout: winning_report }
+  })
+}
+
+const winning_report = """
   THE MERIDIAN DRUM COMPUTER
     64 tracks of 64 words, and a revolution every 16ms
     Program: an almanac for 1969 at 28.6°N 80.6°W, GMT-4

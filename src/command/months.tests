@@ -1,5 +1,24 @@
-// Whole reports of months in which the last bit of a number shows, as the owner gave them.
-pub const grazing_sunrise = """
+// Months in which the last bit of a number shows, so each has to start exactly where its year's run
+// would be. Their sheets are also the oddest that are accepted.
+import server/scenarios { CommandResult, run_command, write_file }
+import ../main { with_tool }
+
+fn expect_report(arguments: Str, sheet: Str, stdout: Str) {
+  with_tool(() => {
+    write_file("my.sheet", sheet)
+    expect run_command("{arguments} --race my.sheet") == CommandResult { stdout }
+  })
+}
+
+test "a month begins with the grazing sunrise that its year has" with scenarios {
+  expect_report(
+    "--year 2030 --month 3 --latitude -81.5 --longitude 15.6 --zone 1",
+    "; nothing is moved\n",
+    grazing_sunrise_report,
+  )
+}
+
+const grazing_sunrise_report = """
   THE MERIDIAN DRUM COMPUTER
     64 tracks of 64 words, and a revolution every 16ms
     Program: an almanac for 2030 at 81.5°S 15.6°E, GMT+1
@@ -88,7 +107,15 @@ pub const grazing_sunrise = """
 
   """
 
-pub const unbroken_day = """
+test "a month doesn't begin with a sunrise that its year lacks" with scenarios {
+  expect_report(
+    "--year 2026 --month 4 --latitude 84.72 --longitude 15.6 --zone 1",
+    "\n",
+    unbroken_day_report,
+  )
+}
+
+const unbroken_day_report = """
   THE MERIDIAN DRUM COMPUTER
     64 tracks of 64 words, and a revolution every 16ms
     Program: an almanac for 2026 at 84.72°N 15.6°E, GMT+1
@@ -176,7 +203,15 @@ pub const unbroken_day = """
 
   """
 
-pub const quarter_at_midnight = """
+test "a month has the moon's quarter that its year has at its first midnight" with scenarios {
+  expect_report(
+    "--year 2040 --month 7 --zone -10.340823",
+    "; two constants\r\n2276 60:03\r\n2278 60:08 ; the last byte is a CR\r",
+    quarter_at_midnight_report,
+  )
+}
+
+const quarter_at_midnight_report = """
   THE MERIDIAN DRUM COMPUTER
     64 tracks of 64 words, and a revolution every 16ms
     Program: an almanac for 2040 at 51.48°N 0°E, GMT-10.340823
@@ -265,7 +300,15 @@ pub const quarter_at_midnight = """
 
   """
 
-pub const on_the_half_minute = """
+test "a month rounds a time on the half minute as its year does" with scenarios {
+  expect_report(
+    "--year 2002 --month 12 --latitude 37.85 --longitude 102.62 --zone 8",
+    ";",
+    on_the_half_minute_report,
+  )
+}
+
+const on_the_half_minute_report = """
   THE MERIDIAN DRUM COMPUTER
     64 tracks of 64 words, and a revolution every 16ms
     Program: an almanac for 2002 at 37.85°N 102.62°E, GMT+8
