@@ -1,5 +1,5 @@
-// These tests run the real main on a simulated machine. They cover a plain race, the options and
-// lost output, and those in command/ cover the rest.
+// These tests run the real main on a simulated machine. Those in command/ do too, and have the
+// sheets and the whole reports.
 import system { FakeDisk, FakeEnv, FakeStdout }
 import server/scenarios { CommandResult, read_file, run_command, start_command, write_file }
 
@@ -61,7 +61,7 @@ test "with no moves it's a dead heat" with scenarios {
 
 test "a number that's out of range is refused" with scenarios {
   with_tool(() => {
-    expect run_command("--latitude 90.5") == CommandResult {
+    expect run_command("{each("", "--month 2 ")}--latitude 90.5") == CommandResult {
       exit_code: 2,
       stderr: "drumrace: --latitude: must be from -90 to 90 (see --help)\n",
     }

@@ -49,6 +49,8 @@ test "a sheet is refused for its first bad line, even if words clash before it" 
       "line 3: the program has no such word",
     ),
     ("; word 9 is listed twice\n9 63:09\n\n9 63:10\n", "line 4: that word is already listed"),
+    ("3773 63:63\n5 60:64\n", "line 2: the drum has no such position"),
+    ("\u{feff}2276 60:03\n", "line 1: expected a word's number and its track:sector"),
   )
 
   expect_refusal(sheet, message)
