@@ -1,14 +1,13 @@
 #!/bin/sh
 # Goes on annealing from saved sheets with the built program, $PROGRAM, on a whole year's almanac.
 set -e
+. "$(dirname "$0")/helpers.sh"
 
 # Runs the program, and prints the word times that the naive layout's rival waited.
 waiting() {
   "$PROGRAM" "$@" --worst 1 > report
   tail -n 1 report | sed 's/.* //' | tr -d ,.
 }
-
-untimed_report() { sed 's/ in [0-9.]* s\./ in some time./' report; }
 
 "$PROGRAM" --month 2 --save february > /dev/null
 [ "$(waiting --race february --save raced)" -eq 9572059 ]
@@ -35,7 +34,7 @@ done
 expect_the_same_result() {
   for sheet in "$1" "$2"; do
     "$PROGRAM" --from "$sheet" --moves 100000 --save "$sheet.saved" > report
-    untimed_report > "$sheet.report"
+    untimed report > "$sheet.report"
   done
   cmp "$1.report" "$2.report"
   cmp "$1.saved" "$2.saved"

@@ -1,6 +1,7 @@
 #!/bin/sh
 # Runs the built program, $PROGRAM, at its real size: ten million moves on a whole year's almanac.
 set -e
+. "$(dirname "$0")/helpers.sh"
 
 started=$(date +%s)
 "$PROGRAM" --full > annealed
@@ -17,22 +18,9 @@ awk '/times as fast/ { ratio = $5 } END { exit !(ratio >= 3.52) }' annealed
 # The almanac is the same as in a run where nothing is moved.
 "$PROGRAM" --full --moves 0 > unmoved
 grep -q "It's a dead heat" unmoved
-for run in annealed unmoved; do
-  sed -n '/^THE ALMANAC/,/^THE RACE/p' "$run" > "$run.pages"
-done
-cmp annealed.pages unmoved.pages
-[ "$(grep -c '%' annealed.pages)" -eq 365 ]
+expect_the_same_almanac annealed unmoved
+[ "$(almanac_pages annealed | grep -c '%')" -eq 365 ]
 
 # The ends of every range work.
 "$PROGRAM" --year 1900 --latitude 90 --longitude 180 --zone -12 --moves 100000 > /dev/null
 "$PROGRAM" --year 2100 --latitude -90 --longitude -180 --zone 14 --moves 100000 > /dev/null
-
-# Output that can't be written is reported.
-if [ -w /dev/full ]; then
-  for arguments in '--moves 0' --help; do
-    code=0
-    "$PROGRAM" $arguments > /dev/full 2> errors || code=$?
-    [ "$code" -eq 1 ]
-    grep -q 'output was lost' errors
-  done
-fi

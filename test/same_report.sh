@@ -1,12 +1,13 @@
 #!/bin/sh
-# The same options give the same report. These are the checksums of the untuned annealer's reports.
+# The same options give the same report. These checksums also pin each seed's layout.
 set -e
+. "$(dirname "$0")/helpers.sh"
 
 check() {
   wanted=$1
   shift
   "$PROGRAM" "$@" > report
-  got=$(sed 's/ in [0-9.]* s\./ in some time./' report | cksum)
+  got=$(untimed report | cksum)
   [ "$got" = "$wanted" ] || { echo "the report has changed for: $*"; exit 1; }
 }
 

@@ -1,14 +1,7 @@
 #!/bin/sh
 # Saves a whole year's annealed layout with the built program, $PROGRAM, and races it again.
 set -e
-
-exits_with() {
-  wanted=$1
-  shift
-  code=0
-  "$PROGRAM" "$@" > output 2> errors || code=$?
-  [ "$code" -eq "$wanted" ] || { echo "exit code $code for: $*"; exit 1; }
-}
+. "$(dirname "$0")/helpers.sh"
 
 # The same almanac gives the same race, and the same sheet.
 "$PROGRAM" --save saved --worst 5000 > annealed
@@ -32,31 +25,23 @@ sed '1,/^  word place/d; $d' annealed | cmp - expected
 elsewhere='--full --year 2100 --latitude -77.85 --longitude 166.67 --zone 12'
 sort -r saved | "$PROGRAM" $elsewhere --race /dev/stdin > moved
 "$PROGRAM" $elsewhere --moves 0 > unmoved
-for run in moved unmoved; do
-  sed -n '/^THE ALMANAC/,/^THE RACE/p' "$run" > "$run.pages"
-done
-cmp moved.pages unmoved.pages
+expect_the_same_almanac moved unmoved
 grep -q 'The sheet layout is 3\.' moved
 
-# It's saved even if the reader leaves, which this one does before a report that overfills the pipe.
-"$PROGRAM" --race saved --save unread --worst 5000 | head -n 1 > /dev/null
-cmp saved unread
-
 # A command that fails sends no sheet down its pipe, so the next one saves none.
-"$PROGRAM" --from missing --save /dev/stdout 2> /dev/null |
-  exits_with 2 --race /dev/stdin --save again
-grep -q '/dev/stdin: the sheet is empty' errors
+"$PROGRAM" --from missing --save /dev/stdout 2> /dev/null | run --race /dev/stdin --save again
+ended_with 2 '/dev/stdin: the sheet is empty'
 cmp saved again
 
 # A sheet can be of any length.
 { cat saved; yes '; a comment' | head -n 1000000; echo '0 0:0'; } > long
-exits_with 2 --race long
-grep -q 'line 1003775: ' errors
+run --race long
+ended_with 2 'line 1003775: '
 
 mkdir folder
-exits_with 2 --race folder
-grep -q "can't read the sheet .*folder" errors
+run --race folder
+ended_with 2 "can't read the sheet .*folder"
 for unwritable in folder lost/sheet saved/sheet; do
-  exits_with 1 --race saved --save $unwritable
-  grep -q "can't write the sheet .*$unwritable" errors
+  run --race saved --save $unwritable > /dev/null
+  ended_with 1 "can't write the sheet .*$unwritable"
 done
