@@ -54,7 +54,10 @@ test "a generated program anneals just as it does plainly" (moves: FewMoves, see
   expect_the_plain_outcome(program, Profile.of(program), moves, seed)
 }
 
-test "so does one whose counts are too large for a passage" (moves: FewMoves, seed: Int) {
+test "a profile whose counts are too large for a passage anneals just as it does plainly" (
+  moves: FewMoves,
+  seed: Int,
+) {
   program = samples.tangle(seed)
   expect_the_plain_outcome(program, samples.repeated(Profile.of(program), 10_000), moves, seed)
 }
@@ -67,7 +70,7 @@ type MadeUpSteps = List<(LinkedWord, LinkedWord, u8, Count)> where it.size <= 30
 
 // No run has these: words that lead to themselves, tables that lead to each other, and words that
 // are left more often than they're reached.
-test "so does a made-up profile" (steps: MadeUpSteps, seed: Int) {
+test "a made-up profile anneals just as it does plainly" (steps: MadeUpSteps, seed: Int) {
   sample = samples.two_tables()
   transitions = steps.map(((from, to, gap, count)) => {
     Transition { from: linked_words[from], to: linked_words[to], gap, count }
@@ -77,7 +80,7 @@ test "so does a made-up profile" (steps: MadeUpSteps, seed: Int) {
   expect_the_plain_outcome(program, Profile { transitions }, 600, seed)
 }
 
-test "so does the almanac" {
+test "the almanac anneals just as it does plainly" {
   set_time_limit(120s)
   place = each(almanac.greenwich, Place { latitude: -78.0, longitude: 166.7, zone: 12.0 })
   program = almanac.build(almanac.Request { year: 2024, month: 8, place })

@@ -1,4 +1,4 @@
-test "the numbers are the generator's own, in order" (seed: Int) {
+test "the numbers that are drawn ahead are the generator's own, in order" (seed: Int) {
   var draws = Draws.new(seed), rng = random.new(seed)
   for n in 1..300 {
     expect draws.below(n) == rng.below(n) and draws.next() == rng.next()
@@ -12,7 +12,7 @@ test "the numbers are the generator's own, in order" (seed: Int) {
 }
 
 // With this bound, about one draw in 260 is skipped.
-test "it skips the same draws as the generator" {
+test "a draw below a limit skips the same numbers as the generator" {
   var draws = Draws.new(1), rng = random.new(1)
   bound = (1 << 56) - (1 << 48) + (1 << 41)
   for _ in 0..5000 {

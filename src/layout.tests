@@ -16,7 +16,9 @@ test "a program prints the same wherever its words are" (seed: Int) {
   expect samples.printed(countdown, samples.scattered(countdown, seed)) == ["c!", "b!", "a!"]
 }
 
-test "so does one that resumes before it has called" (seed: Int) {
+test "a program that resumes before it has called prints the same wherever its words are" (
+  seed: Int,
+) {
   var code = Builder.new()
   code.routine_is("stray")
   code.halt()

@@ -59,13 +59,13 @@ test "each word's visits and waits are the emulator's" (seed: Int) {
   expect usages(program, Profile.of(program), layout) == emulated_usages(program, layout)
 }
 
-test "the same goes for the almanac" {
+test "each of the almanac's words has the emulator's visits and waits" {
   program = almanac.build(almanac.Request { year: 1957, month: 2 })
   layout = samples.scattered(program, 1)
   expect usages(program, Profile.of(program), layout) == emulated_usages(program, layout)
 }
 
-test "the costliest come first, then the lowest, and those that cost nothing never" {
+test "the costliest words come first, then the lowest, and those that cost nothing never" {
   waits = [5, 0, 9, 5, 1]
   words = List.filled_by(5, n => Usage { word: u16(n), visits: n + 1, waited: waits[n] })
   expect costliest(words, 2).map(usage => usage.word) == [2, 0]

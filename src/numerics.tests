@@ -18,11 +18,13 @@ fn expect_sines(turn: i32) {
   }).is_near(exact, 0.013)
 }
 
-test "the sine of any angle" (turn: i32) { expect_sines(turn) }
+test "the sine of any angle is close to the true one" (turn: i32) { expect_sines(turn) }
 
-test "sines all round the circle" { expect_sines(angle_word(7.5 * F64(each(0..48)))) }
+test "sines all round the circle are close to the true ones" {
+  expect_sines(angle_word(7.5 * F64(each(0..48))))
+}
 
-test "square roots" {
+test "square roots are close to the true ones" {
   square = each(0.0, 0.000000001, 0.0001, 0.25, 0.5, 0.99999, 1.0)
   root = applied(fraction_word(square), (edit code) => square_root(edit code))
   expect root.is_near(square.sqrt(), 0.00001)

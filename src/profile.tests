@@ -26,7 +26,7 @@ test "the tally agrees with a Map, and keeps its order" (seed: Int) {
   expect Profile.of(program).transitions == plain_transitions(program)
 }
 
-test "it does for the almanac, whose buckets collide" {
+test "the tally agrees with a Map for the almanac, whose buckets collide" {
   program = almanac.build(almanac.Request { year: 1957, month: 2 })
   expect Profile.of(program).transitions == plain_transitions(program)
 }
@@ -37,7 +37,7 @@ test "one profile gives the waiting under any layout" (seed: Int) {
   expect Profile.of(countdown).waiting(layout) == samples.emulated_waiting(countdown, layout)
 }
 
-test "the same goes for the almanac" {
+test "the almanac's profile gives its waiting under a shuffled layout" {
   program = almanac.build(almanac.Request { year: 1957, month: 2 })
   layout = samples.scattered(program, 1)
   expect Profile.of(program).waiting(layout) == samples.emulated_waiting(program, layout)

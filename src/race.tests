@@ -24,7 +24,7 @@ test "each word time is charged to its cause and its routine" {
   expect account.by_wait[..4] == [1, 2, 0, 1] and account.by_wait[58..] == [1, 1, 1, 0, 0, 0]
 }
 
-test "the shares add up, wherever the words are" (seed: Int) {
+test "an account's shares add up, wherever the words are" (seed: Int) {
   program = samples.countdown()
   account = Account.of(program, samples.scattered(program, seed))
   expect account.by_cause.sum() == account.elapsed and account.by_routine.sum() == account.elapsed

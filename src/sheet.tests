@@ -99,7 +99,7 @@ test "a malformed line is refused" {
   expect moved_words("; first\n\n{line}\nlast") fails Refusal.bad_line(3, :malformed)
 }
 
-test "so is a word or a position that doesn't exist, or a word that's repeated" {
+test "a word or a position that doesn't exist is refused, and so is a word that's repeated" {
   expect moved_words(each("88 2:3", "65537 2:3")) fails Refusal.bad_line(1, :no_such_word)
   expect moved_words(each("1 64:0", "1 2:64", "1 1026:3")) fails Refusal.bad_line(
     1,

@@ -149,7 +149,7 @@ test "the sun is on the horizon at the printed times" (
 type Day = Int where 1 <= it <= 28
 type Thousandths = Int where -30 <= it <= 30
 
-test "the same, where the sun only just reaches the horizon or twilight" (
+test "the sun's times are true where it only just reaches the horizon or twilight" (
   year: Year,
   month: Month,
   day: Day,
@@ -168,7 +168,7 @@ test "the same, where the sun only just reaches the horizon or twilight" (
   expect_true_times(year, month, Place { ..pole, latitude })
 }
 
-test "the same, where the times are hardest to find" {
+test "the sun's times are true where they're hardest to find" {
   (month, latitude, longitude, zone) = each(
     (6, 64.15, -21.94, 0.0),  // Reykjavik, where the sun sets after midnight
     (5, 69.65, 18.96, 1.0),   // Tromso, as the midnight sun begins

@@ -25,7 +25,7 @@ test "phrases can have different lengths" {
   }) == [texts[number]]
 }
 
-test "every minute of the day" {
+test "every minute of the day is printed as a clock shows it" {
   lines = printout((edit code, typist) => {
     minute = code.variable()
     top = code.here()
