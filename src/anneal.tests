@@ -121,7 +121,7 @@ test "annealing from any sheet does no harm, and goes as it does plainly" (
 ) {
   tangle = samples.tangle(seed)
   program = each(tangle, samples.crowded(tangle, 0), samples.crowded(samples.two_tables(), 9))
-  sheet = samples.shuffled(program, seed)
+  sheet = samples.shuffled_with_tables(program, seed)
   _ = checked_cost(program, moves, seed, sheet)
   expect_the_plain_outcome(program, Profile.of(program), moves, seed, sheet)
 }

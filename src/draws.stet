@@ -2,7 +2,7 @@
 // the generator, and a number can be looked at before it's known to be wanted.
 import random { Rng }
 
-spec data Steps { count: Int }
+spec data DrawCount { count: Int }
 
 // `used` and `drawn` count round the ring, and the next numbers lie between them.
 pub type Draws { rng: Rng, ring: [u64; 256], used: u8 = 0, drawn: u8 = 0 }
@@ -28,7 +28,7 @@ spec fn Draws.upcoming(self, n: Int) -> u64 {
 
 // So many numbers have been used, and no other was lost, repeated or put out of order.
 spec fn Draws.is_after(self, before: Draws, count: Int) -> Bool {
-  every k: Steps {
+  every k: DrawCount {
     k.count < 0 or @upcoming(k.count) == before.upcoming(k.count + count)
   }
 }
@@ -119,17 +119,17 @@ inline fn Draws.draw(edit self, count: u8) {
       @ring[(@used + k).floor_mod(256)] == (old self).upcoming(k)
     }
 
-    invariant every k: Steps {
+    invariant every k: DrawCount {
       k.count < 0 or nth_number(rng, k.count) == nth_number(@rng, n + k.count)
     }
 
     spec before = rng
     @ring[start +% u8(n)] = rng.next()
-    prove every k: Steps {
+    prove every k: DrawCount {
       k.count < 0 or nth_number(rng, k.count) == nth_number(@rng, n + 1 + k.count)
     } by {
       prove k.count < 0
-        or nth_number(before, Steps { count: k.count + 1 }.count)
+        or nth_number(before, DrawCount { count: k.count + 1 }.count)
           == nth_number(@rng, n + k.count + 1)
     }
   }

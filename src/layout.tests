@@ -13,7 +13,8 @@ test "a vacancy is found just when its sector has one" (swaps: List<(Address, Ad
 
 test "a program prints the same wherever its words are" (seed: Int) {
   countdown = samples.countdown()
-  expect samples.printed(countdown, samples.scattered(countdown, seed)) == ["c!", "b!", "a!"]
+  expect samples.printed(countdown, samples.shuffled_except_tables(countdown, seed))
+    == ["c!", "b!", "a!"]
 }
 
 test "a program that resumes before it has called prints the same wherever its words are" (
@@ -36,5 +37,5 @@ test "a program that resumes before it has called prints the same wherever its w
   code.land(again)
   code.halt()
   program = code.finish(start)
-  expect samples.printed(program, samples.scattered(program, seed)) == ["!"]
+  expect samples.printed(program, samples.shuffled_except_tables(program, seed)) == ["!"]
 }

@@ -6,7 +6,7 @@ test "a price is what a full recalculation gives, however large the counts" (see
   // The larger one splits a link into several passages.
   profile = samples.repeated(Profile.of(program), each(u32(1), 50_000))
   links = Links.new(Pieces.of(program), profile)
-  var layout = samples.scattered(program, seed), spots: Spots = [0; capacity]
+  var layout = samples.shuffled_except_tables(program, seed), spots: Spots = [0; capacity]
   for word in 0..capacity { spots[word] = u8(layout.sector_of(u16(word))) }
   for n, word in links.movable {
     (from, cost) = (layout.sector_of(word), profile.waiting(layout))

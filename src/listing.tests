@@ -55,13 +55,13 @@ fn emulated_usages(program: Program, layout: Layout) -> List<Usage> {
 
 test "each word's visits and waits are the emulator's" (seed: Int) {
   program = samples.tangle(seed)
-  layout = samples.scattered(program, seed)
+  layout = samples.shuffled_except_tables(program, seed)
   expect usages(program, Profile.of(program), layout) == emulated_usages(program, layout)
 }
 
 test "each of the almanac's words has the emulator's visits and waits" {
   program = almanac.build(almanac.Request { year: 1957, month: 2 })
-  layout = samples.scattered(program, 1)
+  layout = samples.shuffled_except_tables(program, 1)
   expect usages(program, Profile.of(program), layout) == emulated_usages(program, layout)
 }
 

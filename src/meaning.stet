@@ -23,7 +23,7 @@ pub spec data Progress {
   visits: List<Visit>,
 }
 
-pub spec data Steps { count: Int }
+pub spec data InstructionCount { count: Int }
 
 // How far a run has got after so many instructions. One that has stopped stays as it is.
 pub spec fn progress_after(program: Program, steps: Int) -> Progress {

@@ -35,7 +35,7 @@ test "after any moves, the running cost is right and the program still works" (
   program = each(sample, samples.crowded(sample, 0), samples.crowded(sample, 30))
   profile = Profile.of(program)
   loose = List.filled_by(sample.size(), n => u16(n)).filter(word => not 13 <= word < 85)
-  start = each(program.naive_layout(), samples.shuffled(program, seed))
+  start = each(program.naive_layout(), samples.shuffled_with_tables(program, seed))
   var placement = Placement.new(program, profile, start)
   for (move, is_wanted) in moves {
     before = copy placement.layout

@@ -4,7 +4,7 @@ import ./drum
 import ./emulator { Access, Accesses }
 import ./execution { Execution }
 import ./layout { Layout }
-import ./meaning { Steps, Visit }
+import ./meaning { InstructionCount, Visit }
 import ./program { Program, Word }
 
 // The machine is ready for `to` when `gap` word times have passed since `from` reached its head.
@@ -56,10 +56,10 @@ pub fn Profile.of(program: Program) -> Profile {
 
 // The program halts with no index leaving its table, and this gives its waiting in any layout.
 pub spec fn Profile.is_of(self, program: Program) -> Bool {
-  any steps: Steps { @has_the_waits(program, steps) }
+  any steps: InstructionCount { @has_the_waits(program, steps) }
 }
 
-pub spec fn Profile.has_the_waits(self, program: Program, steps: Steps) -> Bool {
+pub spec fn Profile.has_the_waits(self, program: Program, steps: InstructionCount) -> Bool {
   visits = meaning.progress_after(program, steps.count).visits
   meaning.halts_after(program, steps.count)
     and every layout: Layout { @cost(layout) == meaning.waiting(visits, layout) }

@@ -33,13 +33,13 @@ test "the tally agrees with a Map for the almanac, whose buckets collide" {
 
 test "one profile gives the waiting under any layout" (seed: Int) {
   countdown = samples.countdown()
-  layout = samples.scattered(countdown, seed)
+  layout = samples.shuffled_except_tables(countdown, seed)
   expect Profile.of(countdown).waiting(layout) == samples.emulated_waiting(countdown, layout)
 }
 
 test "the almanac's profile gives its waiting under a shuffled layout" {
   program = almanac.build(almanac.Request { year: 1957, month: 2 })
-  layout = samples.scattered(program, 1)
+  layout = samples.shuffled_except_tables(program, 1)
   expect Profile.of(program).waiting(layout) == samples.emulated_waiting(program, layout)
 }
 

@@ -3,7 +3,7 @@ import ./drum
 import ./emulator { Access, Accesses, Line, lines_in }
 import ./execution { Execution }
 import ./layout { Layout }
-import ./meaning { Progress, Steps }
+import ./meaning { Progress, InstructionCount }
 import ./profile { Profile }
 import ./program { Program }
 
@@ -30,7 +30,7 @@ pub fn Account.of(program: Program, layout: Layout) -> Account {
   claim if succeeds { result.adds_up(program) }
 
   // It's an account of what the program says to do.
-  claim every steps: Steps {
+  claim every steps: InstructionCount {
     if succeeds and meaning.halts_after(program, steps.count) {
       result.tells_of(meaning.progress_after(program, steps.count), layout)
     }
@@ -69,7 +69,7 @@ pub fn Account.of(program: Program, layout: Layout) -> Account {
 
   account.lines = machine.lines()
   prove run.progress().status is :strayed or account.tells_of(run.progress(), layout)
-  prove every steps: Steps {
+  prove every steps: InstructionCount {
     if meaning.halts_after(program, steps.count) {
       meaning.progress_after(program, steps.count) == run.progress()
     }

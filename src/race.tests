@@ -26,7 +26,7 @@ test "each word time is charged to its cause and its routine" {
 
 test "an account's shares add up, wherever the words are" (seed: Int) {
   program = samples.countdown()
-  account = Account.of(program, samples.scattered(program, seed))
+  account = Account.of(program, samples.shuffled_except_tables(program, seed))
   expect account.by_cause.sum() == account.elapsed and account.by_routine.sum() == account.elapsed
   expect List.filled_by(64, wait => wait * account.by_wait[wait]).sum() == account.waiting()
 }

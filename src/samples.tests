@@ -54,8 +54,8 @@ pub fn printed(program: Program, layout: Layout) -> List<Text> {
 
 pub fn printed_naively(program: Program) -> List<Text> { printed(program, program.naive_layout()) }
 
-// Shuffles every word that isn't in a table.
-pub fn scattered(program: Program, seed: Int) -> Layout {
+// The tables stay at their naive addresses.
+pub fn shuffled_except_tables(program: Program, seed: Int) -> Layout {
   var layout = program.naive_layout(), rng = random.new(seed)
   loose = List.filled_by(drum.capacity, n => u16(n)).filter(word => {
     program.tables.all(table => not table.first <= word < table.first + table.size)
@@ -68,8 +68,8 @@ pub fn scattered(program: Program, seed: Int) -> Layout {
   layout
 }
 
-// Shuffles the tables too, each in one piece.
-pub fn shuffled(program: Program, seed: Int) -> Layout {
+// Each table moves in one piece.
+pub fn shuffled_with_tables(program: Program, seed: Int) -> Layout {
   var rng = random.new(seed)
   var ranks = List.filled_by(drum.capacity, _ => rng.below(1 << 60))
   for table in program.tables {
