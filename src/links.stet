@@ -116,7 +116,7 @@ pub inline fn Links.price(
   visit: fn(Passage),
 ) -> Int {
   proved require @are_right() and from == spots[piece]
-  claim result == @waiting(moved(spots, piece, from + shift)) - @waiting(spots)
+  claim result == @cost(moved(spots, piece, from + shift)) - @cost(spots)
 
   spec trial = Trial { spots, piece, shift }
   proof a_quote_is_the_change(self, trial)

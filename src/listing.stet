@@ -19,7 +19,7 @@ pub fn usages(program: Program, profile: Profile, layout: Layout) -> List<Usage>
   words[program.entry].visits += 1
   for step in profile.transitions {
     words[step.to].visits += step.count
-    words[step.to].waited += step.time_waited(layout)
+    words[step.to].waited += step.waiting(layout)
   }
 
   words

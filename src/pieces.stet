@@ -76,5 +76,5 @@ pub fn Pieces.link(self, step: Transition) -> Transition {
 // While the pieces are whole, their first words alone decide a wait.
 pub proof fn a_link_waits_as_its_transition(pieces: Pieces, layout: Layout, step: Transition) {
   require pieces.are_whole(layout)
-  claim pieces.link(step).waiting(layout) == step.waiting(layout)
+  claim pieces.link(step).cost(layout) == step.cost(layout)
 }

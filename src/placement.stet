@@ -121,7 +121,7 @@ pub fn Placement.try_table(
   for step in 0..table.size {
     // The spots keep up with the layout, and the swaps lead back to where it began.
     invariant agree(@spots, @layout) and undone(@layout, @swaps) == before
-    invariant @links.waiting(@spots) == @cost + rise
+    invariant @links.cost(@spots) == @cost + rise
     invariant every word: Word {
       if @is_table_word[word] {
         has_gone = table.has(word)
@@ -203,7 +203,7 @@ inline fn step_aside(edit layout: Layout, edit swaps: Swaps, at: Address) {
 inline fn relocate(links: Links, edit spots: Spots, word: Word, to: Sector) -> Int {
   proved require links.are_right()
   claim spots[..] == (old spots)[..].with_item_at(word, u8(to))
-  claim result == links.waiting(spots) - links.waiting(old spots)
+  claim result == links.cost(spots) - links.cost(old spots)
 
   from = Int(spots[word])
   rise = links.price(spots, word, from, drum.wrap(to - from), _ => {})

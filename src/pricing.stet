@@ -94,7 +94,7 @@ proof fn a_toll_gains_its_link(trial: Trial, before: Toll, after: Toll, link: Tr
   require link.from != link.to, before.from == link.from, before.to == link.to
   require after.from == link.from, after.to == link.to
   require every apart in 0..drum.sectors {
-    after.waiting[apart] == before.waiting[apart] + link.waiting_between(0, apart)
+    after.waiting[apart] == before.waiting[apart] + link.cost_between(0, apart)
   }
 
   claim if trial.piece == link.from or trial.piece == link.to {
@@ -108,13 +108,13 @@ spec fn Trial.rise(self, pieces: Pieces, profile: Profile) -> Int {
 }
 
 // A full recalculation, from the sectors of the pieces' first words.
-pub spec fn Links.waiting(self, spots: [SmallSector]) -> Int {
+pub spec fn Links.cost(self, spots: [SmallSector]) -> Int {
   opaque
-  @profile.transitions.sum(step => link_waiting(spots, @pieces.link(step)))
+  @profile.transitions.sum(step => link_cost(spots, @pieces.link(step)))
 }
 
-spec fn link_waiting(spots: [SmallSector], link: Transition) -> Int {
-  link.waiting_between(spots.get(link.from) else 0, spots.get(link.to) else 0)
+spec fn link_cost(spots: [SmallSector], link: Transition) -> Int {
+  link.cost_between(spots.get(link.from) else 0, spots.get(link.to) else 0)
 }
 
 pub spec fn moved(spots: Spots, piece: Word, to: Int) -> [SmallSector] {
@@ -126,10 +126,10 @@ proof fn a_quote_is_the_change(links: Links, trial: Trial) {
 
   require links.are_right()
 
-  claim links.quote(trial) == links.waiting(after) - links.waiting(trial.spots)
+  claim links.quote(trial) == links.cost(after) - links.cost(trial.spots)
 
   prove every link: Transition {
-    trial.link_rise(link) == link_waiting(after, link) - link_waiting(trial.spots, link)
+    trial.link_rise(link) == link_cost(after, link) - link_cost(trial.spots, link)
   }
 }
 
@@ -143,10 +143,10 @@ pub spec fn agree(spots: Spots, layout: Layout) -> Bool {
 pub proof fn spots_give_the_cost(links: Links, spots: Spots, layout: Layout) {
   require links.are_right(), links.pieces.are_whole(layout), agree(spots, layout)
   require layout.word_count == links.pieces.word_count
-  claim links.waiting(spots) == links.profile.cost(layout)
+  claim links.cost(spots) == links.profile.cost(layout)
 
   prove every step in links.profile.transitions {
-    link_waiting(spots, links.pieces.link(step)) == step.waiting(layout)
+    link_cost(spots, links.pieces.link(step)) == step.cost(layout)
   } by {
     a_link_waits_as_its_transition(links.pieces, layout, step)
   }

@@ -1,5 +1,7 @@
 // Counts how often each word is wanted after each other one. A program takes the same path wherever
 // its words are, so one run's profile gives the exact waiting under any layout.
+//
+// Claims call that the `cost`, which is a spec function. Its compiled twin is `waiting`.
 import ./drum
 import ./emulator { Access, Accesses }
 import ./execution { Execution }
@@ -79,7 +81,7 @@ type Tally {
 
 spec fn Tally.is_right(self) -> Bool {
   (every layout: Layout {
-    total_waiting(@transitions, layout) == meaning.waiting(@visits, layout)
+    total_cost(@transitions, layout) == meaning.waiting(@visits, layout)
   })
     and match @previous {
       some(last) => @visits.last() == Visit { word: last.address, work: last.work }
@@ -106,9 +108,8 @@ inline fn Tally.visit(edit self, access: Access) {
 // New ones go at the end of their chain, since the commonest tend to be met first.
 inline fn Tally.count(edit self, from: Word, to: Word, gap: u8) {
   claim every layout: Layout {
-    total_waiting(@transitions, layout)
-      == total_waiting(old @transitions, layout)
-        + Transition { from, to, gap, count: 1 }.waiting(layout)
+    total_cost(@transitions, layout)
+      == total_cost(old @transitions, layout) + Transition { from, to, gap, count: 1 }.cost(layout)
   }
 
   var at = (Int(from) + 1597 * Int(to)) % bucket_count
@@ -132,19 +133,19 @@ fn is_in_its_table(program: Program, instruction: Word, entry: Word) -> Bool {
 }
 
 // All the waiting on a transition, when its two words are in these sectors.
-pub spec fn Transition.waiting_between(self, from: Int, to: Int) -> Int {
+pub spec fn Transition.cost_between(self, from: Int, to: Int) -> Int {
   @count * (to - from - @gap).floor_mod(drum.sectors)
 }
 
-pub spec fn Transition.waiting(self, layout: Layout) -> Int {
-  @waiting_between(layout.sector_of(@from), layout.sector_of(@to))
+pub spec fn Transition.cost(self, layout: Layout) -> Int {
+  @cost_between(layout.sector_of(@from), layout.sector_of(@to))
 }
 
-spec fn total_waiting(transitions: [Transition], layout: Layout) -> Int {
-  transitions.sum(step => step.waiting(layout))
+spec fn total_cost(transitions: [Transition], layout: Layout) -> Int {
+  transitions.sum(step => step.cost(layout))
 }
 
-pub spec fn Profile.cost(self, layout: Layout) -> Int { total_waiting(@transitions, layout) }
+pub spec fn Profile.cost(self, layout: Layout) -> Int { total_cost(@transitions, layout) }
 
 // Says whether the run kept to a program's own words.
 pub fn Profile.stays_below(self, word_count: Size) -> Bool {
@@ -155,11 +156,11 @@ pub fn Profile.stays_below(self, word_count: Size) -> Bool {
 pub fn Profile.waiting(self, layout: Layout) -> Int {
   claim result == @cost(layout)
 
-  @transitions.sum(step => step.time_waited(layout))
+  @transitions.sum(step => step.waiting(layout))
 }
 
-pub inline fn Transition.time_waited(self, layout: Layout) -> Int {
-  claim result == @waiting(layout)
+pub inline fn Transition.waiting(self, layout: Layout) -> Int {
+  claim result == @cost(layout)
 
   Int(@count) * drum.wait(layout.sector_of(@from) + @gap, layout.sector_of(@to))
 }

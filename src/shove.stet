@@ -63,7 +63,7 @@ pub inline fn Placement.try_shove(
     invariant agree(@spots, planned)
     invariant counts_room(@room, planned)
     invariant @links.pieces.are_whole(planned)
-    invariant @links.waiting(@spots) == @cost + rise
+    invariant @links.cost(@spots) == @cost + rise
     invariant sent > 0 or (traded == 0 and planned == @layout)
     invariant (queued == 1 and sent == 1)
       or @shove.knows_the_track(planned, @layout, track, traded, sent, queued)
@@ -180,7 +180,7 @@ inline fn Shove.spread(
     and @has_queued(queued, links.pieces)
   proved require queued > 1 or @queue[0] == word
   claim @has_queued(queued, links.pieces) and @has_grown(queued, old self, old queued)
-  claim result.1 == links.waiting(moved(spots, word, spots[word] + result.0)) - links.waiting(spots)
+  claim result.1 == links.cost(moved(spots, word, spots[word] + result.0)) - links.cost(spots)
 
   by = Int(@distances[word])
   from = Int(spots[word])
