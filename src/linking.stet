@@ -1,35 +1,32 @@
 // Turns a profile into links, passages and tolls.
 part of links
 
-// A link as the profile has it, seen from one end.
-data Flow { other: Word, lead: u8, count: Size }
-
 // Returns the links at one end of a word that isn't in a table.
-fn flows_of(pieces: Pieces, profile: Profile, by_word: ByWord, word: Word) -> List<Flow> {
+fn half_links_of(pieces: Pieces, profile: Profile, by_word: ByWord, word: Word) -> List<HalfLink> {
   proved require not pieces.is_table[word] and by_word.lists(profile, word)
-  claim every flow in result {
-    flow.other != word
+  claim every half in result {
+    half.other != word
       and if profile.stays_below(pieces.word_count) {
-        flow.other < pieces.word_count and word < pieces.word_count
+        half.other < pieces.word_count and word < pieces.word_count
       }
   }
 
   claim every trial: Trial {
     every kind: Kind {
       if trial.piece == word and kind.end == by_word.end {
-        trial.flows_share(pieces, kind, result)
+        trial.half_links_share(pieces, kind, result)
           == trial.steps_share(pieces, kind, profile.transitions)
       }
     }
   }
 
-  var flows = List<Flow>()
+  var halves = List<HalfLink>()
   positions = by_word.of(word)
   for n, at in positions {
     invariant every trial: Trial {
       every kind: Kind {
         if trial.piece == word and kind.end == by_word.end {
-          trial.flows_share(pieces, kind, flows)
+          trial.half_links_share(pieces, kind, halves)
             == trial.positions_share(pieces, kind, profile.transitions, positions[..n])
         }
       }
@@ -39,14 +36,14 @@ fn flows_of(pieces: Pieces, profile: Profile, by_word: ByWord, word: Word) -> Li
     link = pieces.link(profile.transitions[at])
     if link.from == link.to { continue }
 
-    other = link.word_at(by_word.end.opposite())
-    merge(edit flows, Flow { other, lead: link.gap, count: link.count })
+    other = link.piece_at(by_word.end.opposite())
+    merge(edit halves, HalfLink { other, lead: link.lead, count: link.count })
   }
 
   prove every trial: Trial {
     every kind: Kind {
       if trial.piece == word and kind.end == by_word.end {
-        trial.flows_share(pieces, kind, flows)
+        trial.half_links_share(pieces, kind, halves)
           == trial.steps_share(pieces, kind, profile.transitions)
       }
     }
@@ -54,27 +51,28 @@ fn flows_of(pieces: Pieces, profile: Profile, by_word: ByWord, word: Word) -> Li
     positions_miss_nothing(trial, pieces, kind, profile.transitions, 0, positions)
   }
 
-  flows
+  halves
 }
 
 // Entries of a table that are a whole track apart share a link.
-fn merge(edit flows: List<Flow>, added: Flow) {
-  claim every n, flow in flows {
-    flow.other == if n < old flows.size { (old flows)[n].other } else { added.other }
+fn merge(edit halves: List<HalfLink>, added: HalfLink) {
+  claim every n, half in halves {
+    half.other == if n < old halves.size { (old halves)[n].other } else { added.other }
   }
 
   claim every trial: Trial {
     every pieces: Pieces {
       every kind: Kind {
-        trial.flows_share(pieces, kind, flows)
-          == trial.flows_share(pieces, kind, old flows) + trial.flow_share(pieces, kind, added)
+        trial.half_links_share(pieces, kind, halves)
+          == trial.half_links_share(pieces, kind, old halves)
+            + trial.half_link_share(pieces, kind, added)
       }
     }
   }
 
-  match flows.find_where(flow => flow.other == added.other and flow.lead == added.lead) {
-    some(known) => flows[known].count += added.count
-    none => flows.push(added)
+  match halves.find_where(half => half.other == added.other and half.lead == added.lead) {
+    some(known) => halves[known].count += added.count
+    none => halves.push(added)
   }
 }
 
@@ -241,8 +239,8 @@ pub fn Links.new(pieces: Pieces, profile: Profile) -> Links {
         the_kinds_share_the_rise(trial, pieces, profile)
       }
     } else {
-      inward = flows_of(pieces, profile, arrivals, word)
-      outward = flows_of(pieces, profile, departures, word)
+      inward = half_links_of(pieces, profile, arrivals, word)
+      outward = half_links_of(pieces, profile, departures, word)
       prove every trial: Trial {
         if trial.piece == word {
           trial.all_tolls_rise(links.tolls) == trial.both_shares(pieces, true, inward, outward)
@@ -263,17 +261,17 @@ pub fn Links.new(pieces: Pieces, profile: Profile) -> Links {
   links
 }
 
-fn Links.add_to_toll(edit self, link: Transition) {
+fn Links.add_to_toll(edit self, link: Link) {
   proved require link.from != link.to
   claim every trial: Trial {
     trial.all_tolls_rise(@tolls) == trial.all_tolls_rise(old @tolls) + trial.link_rise(link)
   }
 
-  Transition { from, to, gap, count } = link
+  Link { from, to, lead, count } = link
   at = @tolls.find_last_where(toll => toll.from == from and toll.to == to) else @tolls.size
   if at == @tolls.size { @tolls.push(Toll { from, to, waiting: [0; drum.sectors] }) }
   spec before = @tolls
-  @tolls[at].add(gap, count)
+  @tolls[at].add(lead, count)
   prove every trial: Trial {
     trial.all_tolls_rise(@tolls) == trial.all_tolls_rise(before) + trial.link_rise(link)
   } by {
@@ -290,9 +288,9 @@ fn Toll.add(edit self, lead: u8, count: u32) {
   for apart in 0..drum.sectors { @waiting[apart] += count * drum.wrap(apart - lead) }
 }
 
-fn Links.add_word(edit self, word: Word, inward: [Flow], outward: [Flow], pieces: Pieces) {
+fn Links.add_word(edit self, word: Word, inward: [HalfLink], outward: [HalfLink], pieces: Pieces) {
   proved require @junction_numbers[word] == 0
-  proved require every flow in inward + outward { flow.other != word }
+  proved require every half in inward + outward { half.other != word }
   proved require every trial: Trial {
     if trial.piece == word {
       trial.all_tolls_rise(@tolls) == trial.both_shares(pieces, true, inward, outward)
@@ -309,7 +307,7 @@ fn Links.add_word(edit self, word: Word, inward: [Flow], outward: [Flow], pieces
   }
 
   claim if pieces.is_loose(word)
-      and every flow in inward + outward { flow.other < pieces.word_count } {
+      and every half in inward + outward { half.other < pieces.word_count } {
     are_loose(pieces, @usual_of(word)) and are_loose(pieces, @unusual_of(word).passages)
   }
 
@@ -331,24 +329,24 @@ fn Links.add_word(edit self, word: Word, inward: [Flow], outward: [Flow], pieces
 }
 
 // Leaves out the links with tables, which the tolls have.
-fn between_words(flows: [Flow], pieces: Pieces) -> List<Flow> {
-  claim every flow in result { flows.has(flow) and not pieces.is_table[flow.other] }
+fn between_words(halves: [HalfLink], pieces: Pieces) -> List<HalfLink> {
+  claim every half in result { halves.has(half) and not pieces.is_table[half.other] }
   claim every trial: Trial {
     every end: End {
-      trial.flows_rise(end, result)
-        == trial.flows_share(pieces, Kind { end, is_with_table: false }, flows)
+      trial.half_links_rise(end, result)
+        == trial.half_links_share(pieces, Kind { end, is_with_table: false }, halves)
     }
   }
 
-  flows.filter(flow => not pieces.is_table[flow.other])
+  halves.filter(half => not pieces.is_table[half.other])
 }
 
 fn Links.add_junction(
   edit self,
   piece: Word,
   passages: [Passage],
-  inward: [Flow],
-  outward: [Flow],
+  inward: [HalfLink],
+  outward: [HalfLink],
 ) {
   claim @only_differ_at(old self, piece)
   claim every trial: Trial {
@@ -369,12 +367,12 @@ fn Links.add_junction(
     unusual: none,
   }
 
-  for flow in inward {
-    @links.push(Link { other: flow.other, offset: i8(flow.lead) })
+  for half in inward {
+    @links.push(PackedLink { other: half.other, lead: half.lead })
   }
 
-  for flow in outward {
-    @links.push(Link { other: flow.other, offset: -i8(flow.lead) })
+  for half in outward {
+    @links.push(PackedLink { other: half.other, lead: half.lead })
   }
 
   usual_count = min(passages.size, usual_passages)
@@ -440,50 +438,50 @@ fn Passage.drift(self, piece: Word) -> Int {
 
 // Pairs off a word's arrivals with its departures, keeping the order of both, since a shove goes
 // through them in that order. Where one side runs out, the word stands in for it.
-fn paired(word: Word, inward: [Flow], outward: [Flow]) -> List<Passage> {
-  proved require every flow in inward + outward { flow.other != word }
+fn paired(word: Word, inward: [HalfLink], outward: [HalfLink]) -> List<Passage> {
+  proved require every half in inward + outward { half.other != word }
   claim every trial: Trial {
     if trial.piece == word {
       trial.net_passages_rise(result)
-        == trial.flows_rise(:arrival, inward) + trial.flows_rise(:departure, outward)
+        == trial.half_links_rise(:arrival, inward) + trial.half_links_rise(:departure, outward)
     }
   }
 
   claim every passage in result {
-    (passage.before == word or any flow in inward { flow.other == passage.before })
-      and (passage.after == word or any flow in outward { flow.other == passage.after })
+    (passage.before == word or any half in inward { half.other == passage.before })
+      and (passage.after == word or any half in outward { half.other == passage.after })
   }
 
   var passages = List<Passage>(), arrivals = inward.reversed(), departures = outward.reversed()
   while not (arrivals.is_empty() and departures.is_empty()) {
     invariant every left in arrivals {
-      any flow in inward { flow.other == left.other }
+      any half in inward { half.other == left.other }
     }
 
     invariant every left in departures {
-      any flow in outward { flow.other == left.other }
+      any half in outward { half.other == left.other }
     }
 
     invariant every trial: Trial {
       if trial.piece == word {
         trial.net_passages_rise(passages)
-            + trial.flows_rise(:arrival, arrivals)
-            + trial.flows_rise(:departure, departures)
-          == trial.flows_rise(:arrival, inward) + trial.flows_rise(:departure, outward)
+            + trial.half_links_rise(:arrival, arrivals)
+            + trial.half_links_rise(:departure, departures)
+          == trial.half_links_rise(:arrival, inward) + trial.half_links_rise(:departure, outward)
       }
     }
 
     var passage = Passage { ..empty_passage(word), count: u16.max_value() }
-    if arrivals.last() is some(flow) {
-      passage.before = flow.other
-      passage.lead_in = flow.lead
-      passage.count = u16(min(flow.count, passage.count))
+    if arrivals.last() is some(half) {
+      passage.before = half.other
+      passage.lead_in = half.lead
+      passage.count = u16(min(half.count, passage.count))
     }
 
-    if departures.last() is some(flow) {
-      passage.after = flow.other
-      passage.lead_out = flow.lead
-      passage.count = u16(min(flow.count, passage.count))
+    if departures.last() is some(half) {
+      passage.after = half.other
+      passage.lead_out = half.lead
+      passage.count = u16(min(half.count, passage.count))
     }
 
     prove every trial: Trial {
@@ -502,19 +500,19 @@ fn paired(word: Word, inward: [Flow], outward: [Flow]) -> List<Passage> {
   passages
 }
 
-fn use_up(edit flows: List<Flow>, count: Size) {
-  proved require if flows.last() is some(flow) { count <= flow.count }
-  claim flows.size <= old flows.size
-    and every n, flow in flows { flow.other == (old flows)[n].other }
+fn use_up(edit halves: List<HalfLink>, count: Size) {
+  proved require if halves.last() is some(half) { count <= half.count }
+  claim halves.size <= old halves.size
+    and every n, half in halves { half.other == (old halves)[n].other }
   claim every trial: Trial {
     every end: End {
-      trial.flows_rise(end, flows)
-        == trial.flows_rise(end, old flows) - trial.last_rise(end, old flows, count)
+      trial.half_links_rise(end, halves)
+        == trial.half_links_rise(end, old halves) - trial.last_rise(end, old halves, count)
     }
   }
 
-  flow = flows.pop() else return
-  if flow.count > count { flows.push(Flow { ..flow, count: flow.count - count }) }
+  half = halves.pop() else return
+  if half.count > count { halves.push(HalfLink { ..half, count: half.count - count }) }
 }
 
 // A word that stands in for its own neighbors has no wait before it, and the longest one after it.

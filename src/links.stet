@@ -7,7 +7,7 @@ part linking, pricing
 
 import ./drum { Sector, capacity }
 import ./layout { Layout }
-import ./pieces { Pieces, a_link_waits_as_its_transition }
+import ./pieces { Link, Pieces, a_link_waits_as_its_transition }
 import ./profile { End, Profile, Transition }
 import ./program { Word }
 
@@ -15,8 +15,11 @@ import ./program { Word }
 pub type SmallSector = u8 where it < drum.sectors
 pub type Spots = [SmallSector; capacity]
 
-// There's no wait when a word is `offset` sectors after the other end of one of its links.
-pub data Link { other: Word, offset: i8 }
+// A link as it's seen from the piece at one end.
+data HalfLink { other: Word, lead: u8, count: Size }
+
+// The same without its count, which `pick` doesn't need, so that more of them fit in the cache.
+data PackedLink { other: Word, lead: u8 }
 
 // The run comes from `before`, and goes on to `after`, `count` times. There's no wait when each of
 // the three words is its lead after the last.
@@ -69,7 +72,7 @@ pub type Links {
   junctions: List<Junction> = [],
   unusual: List<Unusual> = [],
   tolls: List<Toll> = [],
-  links: List<Link> = [],
+  links: List<PackedLink> = [],
   pub readonly movable: List<Word> = [],
   pub readonly pieces: ProofOnly<Pieces>,
   pub readonly profile: ProofOnly<Profile>,
@@ -102,7 +105,7 @@ pub inline fn Links.pick(
   pick = choose(junction.link_count)
   link = @links[junction.first_link + pick]
   is_inward = pick < junction.inward_links
-  (drum.wrap((2 * Int(is_inward) - 1) * (at - spots[link.other] - link.offset)), is_inward)
+  (drum.wrap((2 * Int(is_inward) - 1) * (at - spots[link.other]) - link.lead), is_inward)
 }
 
 // Returns how much the waiting would grow if a piece went `shift` sectors later than `from`. It

@@ -1,8 +1,7 @@
 // What can be moved. A *piece* is a table, or a word that isn't in one, and goes by its first word.
-// A *link* is a transition between two pieces.
 import ./drum { capacity }
 import ./layout { Layout }
-import ./profile { Transition }
+import ./profile { End, Transition }
 import ./program { Program, Table, Word }
 
 // Says which piece each word is part of. Words from `word_count` on are blank.
@@ -64,17 +63,33 @@ pub proof fn whole_pieces_are_whole_tables(pieces: Pieces, program: Program, lay
   claim program.tables_are_whole(layout)
 }
 
-// Returns a transition between words as one between their pieces, whose gap is the link's lead.
-pub fn Pieces.link(self, step: Transition) -> Transition {
+// A transition between two pieces. There's no wait when `to` is `lead` sectors after `from`.
+pub data Link { from: Word, to: Word, lead: u8, count: u32 }
+
+pub inline fn Link.piece_at(self, end: End) -> Word {
+  if end is :arrival { @to } else { @from }
+}
+
+// All the waiting on a link, when its two pieces are in these sectors.
+pub spec fn Link.cost_between(self, from: Int, to: Int) -> Int {
+  @count * (to - from - @lead).floor_mod(drum.sectors)
+}
+
+// The lead is the transition's gap, allowing for how far each word is into its piece.
+pub fn Pieces.link(self, step: Transition) -> Link {
   claim never panics
 
   (from, to) = (@first_word[step.from], @first_word[step.to])
   lead = drum.wrap(Int(step.from) - from + step.gap - (Int(step.to) - to))
-  Transition { from, to, gap: u8(lead), count: step.count }
+  Link { from, to, lead: u8(lead), count: step.count }
 }
 
 // While the pieces are whole, their first words alone decide a wait.
 pub proof fn a_link_waits_as_its_transition(pieces: Pieces, layout: Layout, step: Transition) {
+  spec link = pieces.link(step)
+
   require pieces.are_whole(layout)
-  claim pieces.link(step).cost(layout) == step.cost(layout)
+
+  claim link.cost_between(layout.sector_of(link.from), layout.sector_of(link.to))
+    == step.cost(layout)
 }

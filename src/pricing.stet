@@ -64,14 +64,14 @@ spec fn Trial.stretch(self, end: End, other: Word, lead: u8) -> Int {
   }
 }
 
-spec fn Trial.link_rise(self, link: Transition) -> Int {
+spec fn Trial.link_rise(self, link: Link) -> Int {
   if link.from == link.to { return 0 }
-  if link.to == @piece { return link.count * @stretch(:arrival, link.from, link.gap) }
-  if link.from == @piece { link.count * @stretch(:departure, link.to, link.gap) } else { 0 }
+  if link.to == @piece { return link.count * @stretch(:arrival, link.from, link.lead) }
+  if link.from == @piece { link.count * @stretch(:departure, link.to, link.lead) } else { 0 }
 }
 
-spec fn Trial.flows_rise(self, end: End, flows: [Flow]) -> Int {
-  flows.sum(flow => flow.count * @stretch(end, flow.other, flow.lead))
+spec fn Trial.half_links_rise(self, end: End, halves: [HalfLink]) -> Int {
+  halves.sum(half => half.count * @stretch(end, half.other, half.lead))
 }
 
 spec fn Trial.all_tolls_rise(self, tolls: [Toll]) -> Int {
@@ -86,11 +86,11 @@ spec fn Trial.net_passages_rise(self, passages: [Passage]) -> Int {
   passages.sum(passage => @net_rise(passage))
 }
 
-spec fn Trial.last_rise(self, end: End, flows: [Flow], count: Int) -> Int {
-  if flows.last() is some(flow) { count * @stretch(end, flow.other, flow.lead) } else { 0 }
+spec fn Trial.last_rise(self, end: End, halves: [HalfLink], count: Int) -> Int {
+  if halves.last() is some(half) { count * @stretch(end, half.other, half.lead) } else { 0 }
 }
 
-proof fn a_toll_gains_its_link(trial: Trial, before: Toll, after: Toll, link: Transition) {
+proof fn a_toll_gains_its_link(trial: Trial, before: Toll, after: Toll, link: Link) {
   require link.from != link.to, before.from == link.from, before.to == link.to
   require after.from == link.from, after.to == link.to
   require every apart in 0..drum.sectors {
@@ -113,7 +113,7 @@ pub spec fn Links.cost(self, spots: [SmallSector]) -> Int {
   @profile.transitions.sum(step => link_cost(spots, @pieces.link(step)))
 }
 
-spec fn link_cost(spots: [SmallSector], link: Transition) -> Int {
+spec fn link_cost(spots: [SmallSector], link: Link) -> Int {
   link.cost_between(spots.get(link.from) else 0, spots.get(link.to) else 0)
 }
 
@@ -128,7 +128,7 @@ proof fn a_quote_is_the_change(links: Links, trial: Trial) {
 
   claim links.quote(trial) == links.cost(after) - links.cost(trial.spots)
 
-  prove every link: Transition {
+  prove every link: Link {
     trial.link_rise(link) == link_cost(after, link) - link_cost(trial.spots, link)
   }
 }
@@ -165,22 +165,22 @@ spec data Kind { end: End, is_with_table: Bool }
 
 spec fn Trial.step_share(self, pieces: Pieces, kind: Kind, step: Transition) -> Int {
   link = pieces.link(step)
-  other = link.word_at(kind.end.opposite())
-  if link.word_at(kind.end) != @piece or other == @piece { return 0 }
-  @flow_share(pieces, kind, Flow { other, lead: link.gap, count: link.count })
+  other = link.piece_at(kind.end.opposite())
+  if link.piece_at(kind.end) != @piece or other == @piece { return 0 }
+  @half_link_share(pieces, kind, HalfLink { other, lead: link.lead, count: link.count })
 }
 
-spec fn Trial.flow_share(self, pieces: Pieces, kind: Kind, flow: Flow) -> Int {
-  if pieces.is_table[flow.other] != kind.is_with_table { return 0 }
-  flow.count * @stretch(kind.end, flow.other, flow.lead)
+spec fn Trial.half_link_share(self, pieces: Pieces, kind: Kind, half: HalfLink) -> Int {
+  if pieces.is_table[half.other] != kind.is_with_table { return 0 }
+  half.count * @stretch(kind.end, half.other, half.lead)
 }
 
 spec fn Trial.steps_share(self, pieces: Pieces, kind: Kind, steps: [Transition]) -> Int {
   steps.sum(step => @step_share(pieces, kind, step))
 }
 
-spec fn Trial.flows_share(self, pieces: Pieces, kind: Kind, flows: [Flow]) -> Int {
-  flows.sum(flow => @flow_share(pieces, kind, flow))
+spec fn Trial.half_links_share(self, pieces: Pieces, kind: Kind, halves: [HalfLink]) -> Int {
+  halves.sum(half => @half_link_share(pieces, kind, half))
 }
 
 spec fn Trial.positions_share(
@@ -262,11 +262,11 @@ spec fn Trial.both_shares(
   self,
   pieces: Pieces,
   is_with_table: Bool,
-  inward: [Flow],
-  outward: [Flow],
+  inward: [HalfLink],
+  outward: [HalfLink],
 ) -> Int {
-  @flows_share(pieces, Kind { end: :arrival, is_with_table }, inward)
-    + @flows_share(pieces, Kind { end: :departure, is_with_table }, outward)
+  @half_links_share(pieces, Kind { end: :arrival, is_with_table }, inward)
+    + @half_links_share(pieces, Kind { end: :departure, is_with_table }, outward)
 }
 
 spec fn are_loose(pieces: Pieces, passages: [Passage]) -> Bool {

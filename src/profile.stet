@@ -132,13 +132,9 @@ fn is_in_its_table(program: Program, instruction: Word, entry: Word) -> Bool {
   program.tables.any(table => table.first == first and first <= entry < first + table.size)
 }
 
-// All the waiting on a transition, when its two words are in these sectors.
-pub spec fn Transition.cost_between(self, from: Int, to: Int) -> Int {
-  @count * (to - from - @gap).floor_mod(drum.sectors)
-}
-
+// All the waiting on a transition.
 pub spec fn Transition.cost(self, layout: Layout) -> Int {
-  @cost_between(layout.sector_of(@from), layout.sector_of(@to))
+  @count * (layout.sector_of(@to) - layout.sector_of(@from) - @gap).floor_mod(drum.sectors)
 }
 
 spec fn total_cost(transitions: [Transition], layout: Layout) -> Int {
