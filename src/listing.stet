@@ -1,7 +1,7 @@
 // The lines of a coding sheet: where each word is, what it cost a run, and what it holds.
 import ./layout { Layout }
 import ./profile { Profile }
-import ./program { Program, Word, relocated }
+import ./program { Program, Variables, Word, relocated }
 import ./sheet { position }
 
 // `waited` is the word times that were spent waiting for the word.
@@ -34,11 +34,12 @@ pub fn costliest(words: [Usage], count: Int) -> List<Usage> {
 pub fn whole_sheet(program: Program, profile: Profile, layout: Layout) -> Text {
   claim sheet.records(result, layout, program.size())
 
+  variables = program.variables()
   var text = ""
   for n, usage in usages(program, profile, layout) {
     invariant sheet.records(text, layout, n)
 
-    added = line(program, layout, usage)
+    added = line(program, variables, layout, usage)
     proof sheet.one_more_line(text, added, layout, usage.word)
     text.add("{added}\n")
   }
@@ -57,14 +58,14 @@ pub proof fn a_saved_sheet_reads_back(program: Program, profile: Profile, layout
 
 pub const column_headings = "word place   visits   waited  contents"
 
-pub fn line(program: Program, layout: Layout, usage: Usage) -> Text {
+pub fn line(program: Program, variables: Variables, layout: Layout, usage: Usage) -> Text {
   claim sheet.is_line_for(result, usage.word, layout.addresses[usage.word]) and not result.has('\n')
 
   figures = "{usage.visits}".pad_start(7) + "{usage.waited}".pad_start(9)
   contents = if usage.word < program.code.size {
     instruction_text(program, layout, usage.word)
   } else {
-    number_text(program, usage.word)
+    number_text(program, variables, usage.word)
   }
 
   sheet.line(usage.word, layout.addresses[usage.word], "{figures}  {contents}")
@@ -84,11 +85,11 @@ fn instruction_text(program: Program, layout: Layout, word: Word) -> Text {
   "{placed.op.name}{operand}{successor} ({program.routines[order.routine]}){start}"
 }
 
-fn number_text(program: Program, word: Word) -> Text {
+fn number_text(program: Program, variables: Variables, word: Word) -> Text {
   value = program.numbers[Int(word) - program.code.size]
   if program.tables.first_where(table => table.has(word)) is some(table) {
     return "table {table.first}[{word - table.first}] {value}"
   }
 
-  if program.is_variable(word) { "variable {value}" } else { "constant {value}" }
+  if variables.has(word) { "variable {value}" } else { "constant {value}" }
 }

@@ -23,7 +23,9 @@ test "each kind of word is shown as it's placed" {
 
   var layout = program.naive_layout()
   for (word, at) in [(u16(3), u16(4095)), (4, 70), (9, 127), (10, 128)] { layout.swap(word, at) }
-  lines = usages(program, Profile.of(program), layout).map(usage => line(program, layout, usage))
+  lines = usages(program, Profile.of(program), layout)
+    .map(usage => { line(program, program.variables(), layout, usage) })
+
   expect lines == [
     "   0 00:00 ;      1       56  shift_left 3 next 00:01 (helper)",
     "   1 00:01 ;      1       61  resume (helper)",

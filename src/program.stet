@@ -48,8 +48,17 @@ fn is_movable(written: Instruction, code_size: Size, number_count: Size) -> Bool
 pub fn Program.size(self) -> Size { @code.size + @numbers.size }
 
 // A variable is a word that some instruction stores into.
-pub fn Program.is_variable(self, word: Word) -> Bool {
-  @code.any(order => order.instruction.op is :store and order.instruction.operand == word)
+pub type Variables { flags: [Bool; drum.capacity] }
+
+pub inline fn Variables.has(self, word: Word) -> Bool { @flags[word] }
+
+pub fn Program.variables(self) -> Variables {
+  var flags = [false; drum.capacity]
+  for order in @code {
+    if order.instruction.op is :store { flags[order.instruction.operand] = true }
+  }
+
+  Variables { flags }
 }
 
 pub fn Program.naive_layout(self) -> Layout { Layout.naive(@size()) }

@@ -7,7 +7,6 @@ import ./meaning { Progress, InstructionCount }
 import ./profile { Profile }
 import ./program { Program }
 
-// A variable is a word that some instruction stores into.
 pub table Cause | title: Str {
   working       | "working"
   instruction   | "waiting for an instruction"
@@ -36,11 +35,7 @@ pub fn Account.of(program: Program, layout: Layout) -> Account {
     }
   }
 
-  var is_variable = List.filled(drum.capacity, false)
-  for order in program.code {
-    if order.instruction.op is :store { is_variable[order.instruction.operand] = true }
-  }
-
+  variables = program.variables()
   var account = Account {
     lines: [],
     elapsed: 0,
@@ -62,7 +57,7 @@ pub fn Account.of(program: Program, layout: Layout) -> Account {
     routine = program.code[layout.occupants[fetch.address]].routine
     account.charge(fetch, cause_of_wait(fetch, false), routine)
     if operand is some(access) {
-      cause = cause_of_wait(access, is_variable[layout.occupants[access.address]])
+      cause = cause_of_wait(access, variables.has(layout.occupants[access.address]))
       account.charge(access, cause, routine)
     }
   }

@@ -123,9 +123,10 @@ pub fn costliest_waits(
   race: Race,
   count: Int,
 ) -> Text {
+  variables = program.variables()
   var text = "\nTHE COSTLIEST WAITS\n  {listing.column_headings}\n"
   for usage in listing.costliest(listing.usages(program, profile, layout), count) {
-    text.add("  {listing.line(program, layout, usage)}\n")
+    text.add("  {listing.line(program, variables, layout, usage)}\n")
   }
 
   (naive, rival) = (race.naive.waiting().with_commas(), race.rival.waiting().with_commas())
