@@ -129,7 +129,7 @@ inline fn Tally.count(edit self, from: Word, to: Word, gap: u8) {
 
 fn is_in_its_table(program: Program, instruction: Word, entry: Word) -> Bool {
   first = program.code[instruction].instruction.operand
-  program.tables.any(table => table.first == first and first <= entry < first + table.size)
+  program.tables.any(table => table.first == first and table.has(entry))
 }
 
 // All the waiting on a transition.

@@ -81,12 +81,6 @@ pub spec fn Table.is_whole(self, layout: Layout) -> Bool {
   }
 }
 
-fn Program.has_whole_tables(self, layout: Layout) -> Bool {
-  claim result == @tables_are_whole(layout)
-
-  @first_broken_table(layout) is none
-}
-
 pub fn Program.first_broken_table(self, layout: Layout) -> Table? {
   claim (result is none) == @tables_are_whole(layout)
 
@@ -112,7 +106,7 @@ fn Table.check_whole(self, layout: Layout) -> Bool {
 
 // Returns what's on the drum when the words are placed by `layout`.
 pub fn Program.image(self, layout: Layout) -> Image {
-  require @has_whole_tables(layout)
+  require @first_broken_table(layout) is none
 
   // No word overwrites another.
   claim every word: Word {

@@ -18,9 +18,9 @@ test "a table that's split, or out of order, isn't whole" {
   program = samples.two_tables()
   var layout = program.naive_layout()
   layout.swap(12, 85)
-  expect program.has_whole_tables(layout)
+  expect program.first_broken_table(layout) is none
 
   (a, b) = each((u16(13), u16(200)), (82, 200), (84, 200), (20, 21), (83, 84), (20, 20 + 64))
   layout.swap(a, b)
-  expect not program.has_whole_tables(layout)
+  expect program.first_broken_table(layout) is not none
 }
