@@ -6,6 +6,7 @@ import ./layout { Layout }
 import ./placement { Placement, longest_shove }
 import ./profile { Profile }
 import ./program { Program }
+import ./race { Rival }
 
 const stage_count = 40
 
@@ -25,7 +26,6 @@ const longest_loosening = 24  // sectors
 
 // Stages are numbered from 1, and `cost` is the running cost at the stage's end.
 pub data Stage { number: Size, temperature: F64, tried: Size, kept: Size, cost: Int }
-pub data Annealed { layout: Layout, cost: Int }
 
 // Starts from the sheet's layout if there is one, and otherwise from the naive one. Returns the
 // best of the sheet's, the naive one and those that the stages ended with, and the first of them in
@@ -37,7 +37,7 @@ pub fn anneal<E>(
   moves: Size,
   seed: Int,
   watch: fn(Stage) fails E,
-) -> Annealed {
+) -> Rival {
   proved require if sheet is some(given) { program.can_use(given) }
   claim if succeeds {
     result.cost == profile.cost(result.layout)
@@ -52,11 +52,17 @@ pub fn anneal<E>(
 
   naive = program.naive_layout()
   var annealer = Annealer.new(program, profile, sheet else naive, seed)
-  var best = Annealed { layout: annealer.placement.layout, cost: annealer.placement.cost }
+  var best = Rival {
+    origin: :annealed,
+    layout: annealer.placement.layout,
+    cost: annealer.placement.cost,
+  }
 
   // A sheet may lose to the naive layout, but an annealed one mustn't.
   naive_cost = profile.waiting(naive)
-  if naive_cost < best.cost { best = Annealed { layout: naive, cost: naive_cost } }
+  if naive_cost < best.cost {
+    best = Rival { origin: :annealed, layout: naive, cost: naive_cost }
+  }
 
   Schedule { hottest, coldest } = if sheet is none { from_naive } else { from_sheet }
   scale = typical_count(profile)
@@ -69,7 +75,10 @@ pub fn anneal<E>(
       panic("the running cost differs from a full recalculation")
     }
 
-    if cost < best.cost { best = Annealed { layout: annealer.placement.layout, cost } }
+    if cost < best.cost {
+      best = Rival { origin: :annealed, layout: annealer.placement.layout, cost }
+    }
+
     watch(Stage { number: n + 1, temperature, tried, kept, cost })
   }
 

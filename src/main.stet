@@ -160,7 +160,7 @@ fn anneal_and_report(
   })
 
   out.write(report.cooling_summary(moves, Clock.monotonic() - start, annealed.cost))
-  Rival { origin: :annealed, layout: annealed.layout, cost: annealed.cost }
+  annealed
 }
 
 fn load_sheet(program: Program, path: Path, name: Str) -> Layout {

@@ -36,8 +36,7 @@ test "both sides of a real race match a drum that turns a word at a time" {
   program = almanac.build(almanac.Request { year: 1957, month: 2 })
   profile = Profile.of(program)
   annealed = anneal.anneal(program, profile, none, 20_000, 1, _ => {})
-  rival = Rival { origin: :annealed, layout: annealed.layout, cost: annealed.cost }
-  race = Race.run(program, profile, rival)
+  race = Race.run(program, profile, annealed)
   for (account, layout) in [(race.naive, program.naive_layout()), (race.rival, annealed.layout)] {
     image = program.image(layout)
     slow = slow_machine.run(image.words, image.entry)
