@@ -50,7 +50,7 @@ pub fn Account.of(program: Program, layout: Layout) -> Account {
     invariant run.is_on(machine) and run.program == program and run.layout == layout
     invariant account.adds_up(program) and account.elapsed == machine.clock - machine.start
     invariant run.progress().status is :strayed
-      or account.by_cause[0] == meaning.working(run.progress().visits)
+      or account.by_cause[Int(Cause.working)] == meaning.working(run.progress().visits)
 
     Accesses { fetch, operand } = execution.step(edit machine, proof_only(run))
     spec run = run.stepped()
@@ -164,17 +164,21 @@ pub fn Race.run(program: Program, profile: Profile, rival: Rival) -> Race {
   race
 }
 
+const half_a_revolution = drum.sectors / 2
+
 // Turns shares of a run into whole revolutions. It rounds the running total and not each share, so
 // that a column adds up.
 pub fn revolutions(word_times: [Int]) -> List<Int> {
   claim result.size == word_times.size
-  claim result.sum() == (word_times.sum() + 32).floor_div(64)
-  claim every n, share in word_times { -64 < 64 * result[n] - share < 64 }
+  claim result.sum() == (word_times.sum() + half_a_revolution).floor_div(drum.sectors)
+  claim every n, share in word_times {
+    -drum.sectors < drum.sectors * result[n] - share < drum.sectors
+  }
 
-  var whole = List<Int>(), left_over = drum.sectors / 2
+  var whole = List<Int>(), left_over = half_a_revolution
   for n, share in word_times {
-    invariant whole.size == n and 0 <= left_over < 64
-    invariant 64 * whole.sum() + left_over == word_times[..n].sum() + 32
+    invariant whole.size == n and 0 <= left_over < drum.sectors
+    invariant drum.sectors * whole.sum() + left_over == word_times[..n].sum() + half_a_revolution
 
     due = left_over + share
     whole.push(due.floor_div(drum.sectors))
