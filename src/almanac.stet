@@ -1,6 +1,7 @@
 // The almanac program. It prints a page for each month, and a line for each day.
 import time { Date, Month }
 import ./builder { Builder, Operand }
+import ./month_start
 import ./moon { Moon }
 import ./program { Program }
 import ./sun { Place, Sun }
@@ -23,12 +24,13 @@ pub fn build(request: Request) -> Program {
   var code = Builder.new()
   typist = Typist.new(edit code)
   calendar = Calendar.new(edit code, request.first_day())
-  the_sun = Sun.new(edit code, request.place, request.first_day())
-  the_moon = Moon.new(edit code, request.place, request.first_day())
+  start = month_start.start_on(request.first_day(), request.place)
+  the_sun = Sun.new(edit code, request.place, start)
+  the_moon = Moon.new(edit code, request.place, start)
 
-  start = code.here()
-  the_sun.start(edit code)
-  the_moon.start(edit code)
+  entry = code.here()
+  the_sun.find_last_night(edit code)
+  the_moon.find_last_night(edit code)
 
   code.routine_is("calendar")
   next_month = code.here()
@@ -50,7 +52,7 @@ pub fn build(request: Request) -> Program {
   code.subtract(:constant(i32(request.month else 12)))
   code.land_at(code.if_negative(), next_month)
   code.halt()
-  code.finish(start)
+  code.finish(entry)
 }
 
 // Returns the date that a day's line starts with, such as "4 Oct", or none for any other line.

@@ -1,10 +1,9 @@
 // The part of the almanac program that follows the moon's phase. The phase is the elongation: the
 // angle by which the moon's longitude is ahead of the sun's.
 import math { tau }
-import time { Date }
 import ./builder { Builder, Label, Operand }
 import ./numerics { angle, fraction, keep }
-import ./orbit { Dial }
+import ./orbit { Dial, Start }
 import ./sun { Place }
 import ./typing { Phrases, Typist, print_text }
 
@@ -61,10 +60,8 @@ const shape_names: List<Text> = [
 // `phase_after` takes a fraction of a day to the phase at that time.
 pub type Moon { dials: List<Dial>, phase_after: Label, last_night: Operand, is_southern: Bool }
 
-// It takes up exactly where a run from New Year would be on `first_day`.
-pub fn Moon.new(edit code: Builder, place: Place, first_day: Date) -> Moon {
-  start = orbit.new_year(first_day.year, place.zone)
-  dials = motions.map(motion => Dial.new(edit code, motion, start, first_day.day_of_year() - 1))
+pub fn Moon.new(edit code: Builder, place: Place, start: Start) -> Moon {
+  dials = motions.map(motion => Dial.new(edit code, motion, start, time_of_day: 0.0))
   Moon {
     phase_after: phase_subroutine(edit code, dials),
     dials,
@@ -117,8 +114,8 @@ fn load_combination(edit code: Builder, angles: [Operand], multiples: [Int]) {
   }
 }
 
-// This has to run before the first day.
-pub fn Moon.start(self, edit code: Builder) {
+// The first day needs this. After that, each day's `tonight` is the next one's `last_night`.
+pub fn Moon.find_last_night(self, edit code: Builder) {
   code.routine_is("moon's phase")
   code.load(fraction(0.0))
   code.call(@phase_after)

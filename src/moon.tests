@@ -1,4 +1,4 @@
-import time { Month }
+import time { Date, Month }
 import ./almanac { Request, Year, greenwich }
 import ./samples
 

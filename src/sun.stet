@@ -1,9 +1,7 @@
 // The part of the almanac program that finds dawn, sunrise, sunset and dusk.
-import time { Date }
 import ./builder { Builder, Jump, Operand }
-import ./emulator { Machine }
 import ./numerics { angle, fraction, keep, sine }
-import ./orbit { Dial }
+import ./orbit { Dial, Start }
 import ./typing { Typist, print_text }
 
 pub type Latitude = F64 where -90.0 <= it <= 90.0, "must be from -90 to 90"
@@ -39,66 +37,37 @@ pub type Sun {
   last_night: Position,
 }
 
-// It takes up exactly where a run from New Year would be on `first_day`.
-pub fn Sun.new(edit code: Builder, place: Place, first_day: Date) -> Sun {
-  Sun.with_guess(edit code, place, first_day, guess_on(place, first_day))
-}
-
-// `guess` is the true noon from which `start` finds the first midnight.
-fn Sun.with_guess(edit code: Builder, place: Place, first_day: Date, guess: i32) -> Sun {
+pub fn Sun.new(edit code: Builder, place: Place, start: Start) -> Sun {
   noon = (0.5 - place.longitude / 360.0 + place.zone / 24.0).floor_mod(1.0)
-  start = orbit.new_year(first_day.year, place.zone) + noon
-  days_gone = first_day.day_of_year() - 1
   Sun {
     latitude: place.latitude.to_radians(),
-    obliquity: (23.439291 - 0.000000356 * start).to_radians(),
+    obliquity: (23.439291 - 0.000000356 * (start.new_year + noon)).to_radians(),
     noon,
-    longitude: Dial.new(edit code, orbit.sun_longitude, start, days_gone),
-    anomaly: Dial.new(edit code, orbit.sun_anomaly, start, days_gone),
+    longitude: Dial.new(edit code, orbit.sun_longitude, start, time_of_day: noon),
+    anomaly: Dial.new(edit code, orbit.sun_anomaly, start, time_of_day: noon),
     last_night: Position {
       middle: code.variable(),
       swing: code.variable(),
-      true_noon: code.variable(guess),
+      true_noon: code.variable(start.true_noon),
     },
   }
 }
 
-// Each midnight is found from the true noon of the one before, and the year's first from 0. Only
-// the machine's own arithmetic gets that right to the last bit, so this runs a small program that
-// goes through the year's midnights, up to the one before `day` begins.
-fn guess_on(place: Place, day: Date) -> i32 {
-  var code = Builder.new()
-  the_sun = Sun.with_guess(edit code, place, Date { year: day.year, month: 1, day: 1 }, 0)
-  days_left = code.variable(i32(day.day_of_year() - 1))
-
-  code.routine_is("calendar")
-  next_day = code.here()
-  code.load(days_left)
-  has_arrived = code.if_zero()
-  code.subtract(:constant(1))
-  code.store(days_left)
-  the_sun.start(edit code)
-  the_sun.advance(edit code)
-  code.go_to(next_day)
-
-  code.land(has_arrived)
-  code.load(the_sun.last_night.true_noon)
-  code.halt()
-
-  program = code.finish(next_day)
-  var machine = Machine.new(program.image(program.naive_layout()))
-  while not machine.has_halted {
-    _ = machine.step() catch fault { panic("the sun's orbit has a bug: {fault}") }
-  }
-
-  machine.accumulator
-}
-
-// This has to run before the first day.
-pub fn Sun.start(self, edit code: Builder) {
+// Works out the midnight that starts the day, from the true noon of the one before. A day needs
+// this unless it follows `print_day`, which has already found that midnight.
+pub fn Sun.find_last_night(self, edit code: Builder) {
   code.routine_is("sun's orbit")
   @last_night.set(edit code, @position(edit code, fraction(-0.5)))
 }
+
+// Moves on to the next day, with no printing. That day's `find_last_night` is still to come.
+pub fn Sun.skip_day(self, edit code: Builder) {
+  @find_last_night(edit code)
+  @advance(edit code)
+}
+
+// Loads the true noon of the latest midnight that was worked out.
+pub fn Sun.load_true_noon(self, edit code: Builder) { code.load(@last_night.true_noon) }
 
 fn Position.set(self, edit code: Builder, other: Position) {
   assign(edit code, @middle, other.middle)
@@ -117,10 +86,21 @@ pub fn Sun.print_day(self, edit code: Builder, typist: Typist) {
   noon = @position(edit code, fraction(0.0))
   tonight = @position(edit code, fraction(0.5))
   hour_angles = Event.all.map(event => @print_event(edit code, typist, event, noon, tonight))
+  print_light(edit code, typist, noon, hour_angles)
 
-  // The sun is up, or else down, all the way from noon to the event on each side.
+  code.routine_is("sun's orbit")
+  @last_night.set(edit code, tonight)
+  @advance(edit code)
+}
+
+// Prints the Light column, from each event's hour angle.
+fn print_light(edit code: Builder, typist: Typist, noon: Position, hour_angles: [Operand]) {
+  // These few instructions have no row of their own in the report. They measure the daylight that
+  // sunset ends, so they're charged to that.
   code.routine_is(Event.sunset.name)
   print_text(edit code, "  ")
+
+  // The sun is up, or else down, all the way from noon to the event on each side.
   code.load(hour_angles[Int(Event.sunrise)])
   code.add(hour_angles[Int(Event.sunset)])
   around_noon = keep(edit code)
@@ -133,10 +113,6 @@ pub fn Sun.print_day(self, edit code: Builder, typist: Typist) {
   code.subtract(around_noon)
   code.land(done)
   typist.print_duration(edit code)
-
-  code.routine_is("sun's orbit")
-  @last_night.set(edit code, tonight)
-  @advance(edit code)
 }
 
 fn Sun.advance(self, edit code: Builder) {
