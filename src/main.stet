@@ -1,19 +1,19 @@
 // Races a program for a drum computer against itself, before and after its words are well placed.
 import cli
 import io
-import system
 import time { Month }
 import ./almanac { Request, greenwich }
 import ./anneal
 import ./breakdown { breakdown }
 import ./layout { Layout }
 import ./listing
-import ./output { Output }
+import ./output { Abandoned, Output }
 import ./profile { Profile }
 import ./program { Program }
 import ./race { Race, Rival }
 import ./report
 import ./sheet
+import ./sheet_file { SheetError }
 import ./sun { Latitude, Longitude, Place, Zone }
 
 type WordCount = Int where it >= 1
@@ -43,29 +43,29 @@ Options is cli.Cli
 const default_moves = 10_000_000
 const default_seed = 1
 
-type SheetError = unreadable(io.Error) | refused(file: Text, sheet.Refusal) | unwritable(io.Error)
-
 // A sheet is saved in just one way, and never from a file that only seems to place no words.
-claim never uses files except [io.read, save_sheet]
+claim never uses files except [io.read, sheet_file.save]
 
-claim before save_sheet(_, _) {
+claim before sheet_file.save(_, _) {
   every io.read(_, _) returned contents { sheet.is_intact(contents) }
 }
 
-fn run(options: Options) {
+fn run(options: Options, edit out: Output) {
+  proved require out.must_finish == (options.save is not none)
+
   // Nothing is printed or saved until a given sheet has been accepted.
   claim before io.write_stdout(_) {
-    (options.race is none and options.from is none) or load_sheet returned _
+    (options.race is none and options.from is none) or sheet_file.load returned _
   }
 
-  claim before save_sheet(_, _) {
-    (options.race is none and options.from is none) or load_sheet returned _
+  claim before sheet_file.save(_, _) {
+    (options.race is none and options.from is none) or sheet_file.load returned _
   }
 
   // The layout that's raced is the given sheet's own, or one that waits less on this almanac.
   claim before Race.run(_, counted, entered) {
     (options.race is none and options.from is none)
-      or (last load_sheet returned loaded
+      or (last sheet_file.load returned loaded
         and (entered.layout == loaded or counted.cost(entered.layout) < counted.cost(loaded)))
   }
 
@@ -75,22 +75,19 @@ fn run(options: Options) {
   }
 
   // With --save, lost output doesn't end the job before the sheet is saved. Without it, it does.
-  claim if options.save is not none and (succeeds or fails io.Error) { save_sheet returned _ }
+  claim if options.save is not none and (succeeds or fails Abandoned) { sheet_file.save returned _ }
   claim before Race.run(_, _, _) { options.save is not none or io.write_stdout never failed }
 
   place = Place { latitude: options.latitude, longitude: options.longitude, zone: options.zone }
   request = Request { year: options.year, month: options.month, place }
   program = almanac.build(request)
   given: Layout? = if (options.race else options.from) is some(file) {
-    load_sheet(program, file.path(), file.text())
+    sheet_file.load(file, program)
   } else {
     none
   }
 
   profile = Profile.of(program)
-
-  // The layout is worth saving even if the report has no reader.
-  var out = Output.new(must_finish: options.save is not none)
   out.write(report.introduction(request, program, profile))
 
   rival = match given {
@@ -118,14 +115,8 @@ fn run(options: Options) {
 
   out.write(results)
   if options.save is some(file) {
-    save_sheet(file.path(), listing.whole_sheet(program, profile, rival.layout)) catch e {
-      // The exit code is the sheet's, but lost output still has its message.
-      if out.lost is some(lost) { _ = report_lost_output(lost) }
-      fail SheetError.unwritable(e)
-    }
+    sheet_file.save(file, listing.whole_sheet(program, profile, rival.layout))
   }
-
-  if out.lost is some(e) { fail e }
 }
 
 // Prints the ANNEALING section as it goes.
@@ -163,54 +154,31 @@ fn anneal_and_report(
   annealed
 }
 
-fn load_sheet(program: Program, path: Path, name: Str) -> Layout {
-  claim if succeeds {
-    program.can_use(result) and every io.read(_, _) returned contents { sheet.is_intact(contents) }
+fn print_help(lines: [LogLine]) -> u8 {
+  var out = Output.new(must_finish: false)
+  for line in lines {
+    out.write("{line}\n") catch _ { break }
   }
 
-  contents = io.read(path) catch e { fail SheetError.unreadable(e) }
-  sheet.read(program, contents) catch refusal { fail SheetError.refused(name, refusal) }
-}
-
-fn save_sheet(path: Path, contents: Str) {
-  // For these names, `save_or_print` would end the command with no message if the reader had left.
-  if path.display() is "/dev/stdout" | "/dev/fd/1" {
-    io.write_stdout(contents) catch e { fail io.error(path, e.reason) }
-  } else {
-    io.save_or_print(path, add => add(contents))
-  }
-}
-
-fn report_lost_output(error: io.Error) -> u8 {
-  if error.reason is :closed { return 141 }  // The reader has left, as `head` does.
-  io.report(1, "drumrace: output was lost: {error}")
-}
-
-fn report_sheet_error(error: SheetError) -> u8 {
-  match error {
-    :unreadable(e) => io.report(2, "drumrace: can't read the sheet {e}")
-    :unwritable(e) => io.report(1, "drumrace: can't write the sheet {e}")
-    :refused(file, refusal) =>
-      io.report(2, "drumrace: {file}: {system.unquoted_line(refusal.message())}")
-  }
+  out.report_loss()
 }
 
 fn main() -> u8 {
-  {
-    options = cli.read<Options>("drumrace", prints_help: false) catch e {
-      if e.reason is not :help { return cli.report(e) }
-      for line in e.help { io.write_stdout("{line}\n") }
-      return 0
-    }
+  options = cli.read<Options>("drumrace", prints_help: false) catch e {
+    return if e.reason is :help { print_help(e.help) } else { cli.report(e) }
+  }
 
-    run(options)
-  } catch failure {
-    return match failure {
-      io.Error(e) => report_lost_output(e)
-      SheetError(e) => report_sheet_error(e)
+  // A layout is worth saving even if the report has no reader.
+  var out = Output.new(must_finish: options.save is not none), sheet_error: SheetError? = none
+  run(options, edit out) catch failure {
+    match failure {
+      Abandoned(_) => {}
+      SheetError(e) => sheet_error = e
       else => panic("the almanac program has a bug: {failure}")
     }
   }
 
-  0
+  // If both the output and the sheet fail, each has its message, and the exit code is the sheet's.
+  output_code = out.report_loss()
+  if sheet_error is some(e) { e.report() } else { output_code }
 }
