@@ -50,23 +50,27 @@ claim before sheet_file.save(_, _) {
   every io.read(_, _) returned contents { sheet.is_intact(contents) }
 }
 
+// Claims use this, and the code doesn't, so that one slip can't change both.
+spec fn Options.gives_a_sheet(self) -> Bool { @race is not none or @from is not none }
+
 fn run(options: Options, edit out: Output) {
   proved require out.must_finish == (options.save is not none)
 
   // Nothing is printed or saved until a given sheet has been accepted.
   claim before io.write_stdout(_) {
-    (options.race is none and options.from is none) or sheet_file.load returned _
+    if options.gives_a_sheet() { sheet_file.load returned _ }
   }
 
   claim before sheet_file.save(_, _) {
-    (options.race is none and options.from is none) or sheet_file.load returned _
+    if options.gives_a_sheet() { sheet_file.load returned _ }
   }
 
   // The layout that's raced is the given sheet's own, or one that waits less on this almanac.
   claim before Race.run(_, counted, entered) {
-    (options.race is none and options.from is none)
-      or (last sheet_file.load returned loaded
-        and (entered.layout == loaded or counted.cost(entered.layout) < counted.cost(loaded)))
+    if options.gives_a_sheet() {
+      last sheet_file.load returned loaded
+        and (entered.layout == loaded or counted.cost(entered.layout) < counted.cost(loaded))
+    }
   }
 
   // A saved sheet's waits are those of the race.
@@ -77,46 +81,48 @@ fn run(options: Options, edit out: Output) {
   // With --save, lost output doesn't end the job before the sheet is saved. Without it, it does.
   claim if options.save is not none and (succeeds or fails Abandoned) { sheet_file.save returned _ }
   claim before Race.run(_, _, _) { options.save is not none or io.write_stdout never failed }
+  claim never uses Stdout except [Output.write, sheet_file.save]
 
-  place = Place { latitude: options.latitude, longitude: options.longitude, zone: options.zone }
-  request = Request { year: options.year, month: options.month, place }
+  request = options.request()
   program = almanac.build(request)
-  given: Layout? = if (options.race else options.from) is some(file) {
-    sheet_file.load(file, program)
-  } else {
-    none
-  }
-
+  given = load_given_sheet(options, program)
   profile = Profile.of(program)
   out.write(report.introduction(request, program, profile))
 
-  rival = match given {
-    some(layout) if options.race is not none => Rival {
-      origin: :sheet,
-      layout,
-      cost: profile.waiting(layout),
-    }
-    else => anneal_and_report(
-      edit out,
-      program,
-      profile,
-      given,
-      options.moves else default_moves,
-      options.seed else default_seed,
-    )
-  }
-
+  rival = choose_rival(edit out, options, program, profile, given)
   race = Race.run(program, profile, rival)
-  var results =
-    report.almanac_pages(race, options.full) + report.race_chart(race) + breakdown(program, race)
-  if options.worst is some(count) {
-    results.add(report.costliest_waits(program, profile, rival.layout, race, count))
-  }
+  out.write(results(options, program, profile, rival.layout, race))
 
-  out.write(results)
   if options.save is some(file) {
     sheet_file.save(file, listing.whole_sheet(program, profile, rival.layout))
   }
+}
+
+fn Options.request(self) -> Request {
+  place = Place { latitude: @latitude, longitude: @longitude, zone: @zone }
+  Request { year: @year, month: @month, place }
+}
+
+fn load_given_sheet(options: Options, program: Program) -> Layout? {
+  sheet_file.load(try (options.race else options.from), program)
+}
+
+// With --race, that's the given layout as it stands. Otherwise it's annealed.
+fn choose_rival(
+  edit out: Output,
+  options: Options,
+  program: Program,
+  profile: Profile,
+  given: Layout?,
+) -> Rival {
+  proved require if given is some(layout) { program.can_use(layout) }
+
+  if options.race is not none and given is some(layout) {
+    return Rival { origin: :sheet, layout, cost: profile.waiting(layout) }
+  }
+
+  (moves, seed) = (options.moves else default_moves, options.seed else default_seed)
+  anneal_and_report(edit out, program, profile, given, moves, seed)
 }
 
 // Prints the ANNEALING section as it goes.
@@ -152,6 +158,27 @@ fn anneal_and_report(
 
   out.write(report.cooling_summary(moves, Clock.monotonic() - start, annealed.cost))
   annealed
+}
+
+// The rest of the report, from THE ALMANAC on. `layout` is the rival's.
+fn results(
+  options: Options,
+  program: Program,
+  profile: Profile,
+  layout: Layout,
+  race: Race,
+) -> Text {
+  proved require race.naive.printout() == race.rival.printout()
+  proved require race.naive.adds_up(program) and race.rival.adds_up(program)
+  proved require if race.origin is :annealed { race.rival.elapsed <= race.naive.elapsed }
+
+  var text =
+    report.almanac_pages(race, options.full) + report.race_chart(race) + breakdown(program, race)
+  if options.worst is some(count) {
+    text.add(report.costliest_waits(program, profile, layout, race, count))
+  }
+
+  text
 }
 
 fn print_help(lines: [LogLine]) -> u8 {
