@@ -10,7 +10,7 @@ import ./links { Links, Passage, SmallSector, Spots, agree, moved, spots_give_th
 import ./pieces { Pieces }
 import ./profile { Profile }
 import ./program { Program, Table, Word }
-import ./undo { Swaps, swap_for_now, undo_last, undone }
+import ./undo { Swaps, swap_for_now, undo_all, undo_last, undone }
 
 type Room = [u8; drum.sectors]
 type WordFlags = [Bool; capacity]
@@ -95,9 +95,7 @@ pub inline fn Placement.try_vacancy(
 
   @cost += rise
   @layout.swap(@layout.addresses[word], @layout.vacancy(to) else panic("the sector has room"))
-  @spots[word] = u8(to)
-  @room[to] -= 1
-  @room[from] += 1
+  take_vacancy(edit @spots, edit @room, word, from, to)
   proof spots_give_the_cost(@links, @spots, @layout)
   true
 }
@@ -197,6 +195,13 @@ inline fn step_aside(edit layout: Layout, edit swaps: Swaps, at: Address) {
   if layout.vacancy(drum.sector_of(at)) is some(vacancy) {
     swap_for_now(edit layout, edit swaps, at, vacancy)
   }
+}
+
+// Moves a word to a sector that has room, on the sectors alone.
+inline fn take_vacancy(edit spots: Spots, edit room: Room, word: Word, from: Sector, to: Sector) {
+  room[to] -= 1
+  room[from] += 1
+  spots[word] = u8(to)
 }
 
 // Changes a word's spot, and returns what that adds to the cost.

@@ -22,6 +22,17 @@ type Shove {
   traders: [Word; drum.sectors] = [0; drum.sectors],
 }
 
+// How far a shove has got. These figures are kept out of Shove so that they can stay in registers.
+data Headway {
+  queued: Int = 1,          // how many words have joined the queue
+  sent: Int = 0,            // how many of those have had their turn
+  caught_up: Int = 0,       // how many of those turns have been made in the layout too
+  blocked: Int = 0,         // how many words stayed where they were, since a table was in the way
+  trade_count: Int = 0,     // how many traded places with another word
+  traded_sectors: u64 = 0,  // a bit for each sector that a word has traded its way into
+  rise: Int = 0,            // what the turns so far add to the cost
+}
+
 // Tries a shove of at most `reach` words. One that arrives at a full sector trades with the word on
 // `track`, or stays where it is if that word is in a table.
 pub inline fn Placement.try_shove(
@@ -50,119 +61,89 @@ pub inline fn Placement.try_shove(
   // The layout as it will be when it has caught up.
   spec var planned = @layout
   room_before = @room
-  @shove.queue[0] = first
-  @shove.distances[first] = u8(distance)
-  var queued = 1, sent = 0, caught_up = 0, trades = 0, blocked = 0, traded = u64(0), rise = 0
-  while sent < queued and sent < reach {
-    invariant 0 <= caught_up <= sent <= queued and 0 <= trades <= sent <= reach
-    invariant @shove.has_queued(queued, @links.pieces) and @shove.queue[0] == first
-    invariant planned.word_count == before.word_count and @layout.word_count == before.word_count
-    invariant planned == @shove.plan(@layout, @is_table_word, caught_up, sent, track)
-    invariant planned == @shove.plan(before, @is_table_word, 0, sent, track)
+  var so_far = @shove.begin(first, distance)
+  while so_far.sent < so_far.queued and so_far.sent < reach {
+    invariant so_far.is_within(reach)
+    invariant @shove.has_queued(so_far.queued, @links.pieces) and @shove.queue[0] == first
+    invariant @shove.leads_to(planned, before, @layout, @is_table_word, so_far, track)
     invariant undone(@layout, @swaps) == before
-    invariant agree(@spots, planned)
-    invariant counts_room(@room, planned)
-    invariant @links.pieces.are_whole(planned)
-    invariant @links.cost(@spots) == @cost + rise
-    invariant sent > 0 or (traded == 0 and planned == @layout)
-    invariant (queued == 1 and sent == 1)
-      or @shove.knows_the_track(planned, @layout, track, traded, sent, queued)
-    invariant every word: Word {
-      @spots[word] == spots_before[word]
-        or word == first
-        or @shove.distances[word] > 0
-        or any n in 0..trades { @shove.displaced[n] == word }
-    }
+    invariant agree(@spots, planned) and counts_room(@room, planned)
+    invariant @links.pieces.are_whole(planned) and @links.cost(@spots) == @cost + so_far.rise
+    invariant (so_far.queued == 1 and so_far.sent == 1)
+      or @shove.knows_the_track(planned, @layout, track, so_far)
+    invariant @shove.lists_each_change(@spots, spots_before, so_far)
 
-    word = @shove.queue[sent]
+    word = @shove.queue[so_far.sent]
     from = Int(@spots[word])
-    (shift, price) = @shove.spread(@links, @spots, word, direction, edit queued)
-    prove @shove.knows_the_track(planned, @layout, track, traded, sent, queued)
+    (shift, price) = @shove.spread(@links, @spots, word, direction, edit so_far.queued)
+    prove @shove.knows_the_track(planned, @layout, track, so_far)
     to = drum.wrap(from + shift)
-    @shove.targets[sent] = u8(to)
-    prove planned == @shove.plan(@layout, @is_table_word, caught_up, sent, track)
-    prove planned == @shove.plan(before, @is_table_word, 0, sent, track)
+    @shove.targets[so_far.sent] = u8(to)
+    prove @shove.leads_to(planned, before, @layout, @is_table_word, so_far, track)
     spec next = after_sending(planned, @is_table_word, word, to, track)
     spec shove_before = @shove
-    spec traded_before = traded
-    spec trades_before = trades
+    spec earlier = so_far
+
     if @room[to] > 0 {
-      @room[to] -= 1
-      @room[from] += 1
-      @spots[word] = u8(to)
-      rise += price
+      take_vacancy(edit @spots, edit @room, word, from, to)
+      so_far.rise += price
     } else {
-      prove planned.vacancy(to) is none
-        and not planned.is_blank(planned.occupants[drum.address(track, to)])
-      prove ((traded >> to) % 2 == 1) == has_bit(traded, to)
-
-      // The layout still knows who's there, unless this shove may have changed that.
-      var other = @layout.occupants[drum.address(track, to)]
-      if (traded >> to) % 2 == 1 {
-        other = @shove.traders[to]
-      } else if @layout.is_blank(other) or @shove.distances[other] > 0 {
-        @shove.catch_up(edit @layout, edit @swaps, @is_table_word, caught_up, sent, track)
-        prove @layout == planned
-        caught_up = sent
-        other = @layout.occupants[drum.address(track, to)]
-      }
-
-      prove other == planned.occupants[drum.address(track, to)]
+      other = @shove.word_in_the_way(
+        edit so_far,
+        edit @layout,
+        edit @swaps,
+        @is_table_word,
+        track,
+        to,
+        proof_only(planned),
+      )
       if @is_table_word[other] {
-        blocked += 1
+        so_far.blocked += 1
       } else {
         @spots[word] = u8(to)
-        rise += price + relocate(@links, edit @spots, other, from)
-        traded |= u64(1) << to
-        @shove.traders[to] = word
-        @shove.displaced[trades] = other
-        trades += 1
+        so_far.rise += price + relocate(@links, edit @spots, other, from)
+        @shove.note_trade(edit so_far, word, other, to)
       }
     }
 
-    proof if queued > 1 {
+    proof if so_far.queued > 1 {
       the_track_stays_known(
-        shove_before,
-        @shove,
-        planned,
-        next,
-        @layout,
-        track,
-        traded_before,
-        sent,
-        queued,
-        to,
-        trades > trades_before,
+        shove_before, @shove, planned, next, @layout, track, earlier, so_far, to,
       )
     }
 
     spec planned = next
-    sent += 1
+    so_far.sent += 1
   }
 
   // The shove is judged by its true price, even if it's then refused.
-  prove rise == @links.profile.cost(planned) - @cost by {
+  prove so_far.rise == @links.profile.cost(planned) - @cost by {
     spots_give_the_cost(@links, @spots, planned)
   }
 
-  is_kept = blocked < sent and accepts(rise)
+  is_kept = so_far.blocked < so_far.sent and accepts(so_far.rise)
   if is_kept {
-    @cost += rise
-    @shove.catch_up(edit @layout, edit @swaps, @is_table_word, caught_up, sent, track)
+    @cost += so_far.rise
+    @shove.catch_up(edit @layout, edit @swaps, @is_table_word, so_far.caught_up, so_far.sent, track)
     @swaps.clear()
   } else {
     @room = room_before
-    while undo_last(edit @layout, edit @swaps) is not none {
-      invariant undone(@layout, @swaps) == before
-    }
+    undo_all(edit @layout, edit @swaps)
   }
 
-  @shove.tidy(edit @spots, @layout, queued, trades)
+  @shove.tidy(edit @spots, @layout, so_far.queued, so_far.trade_count)
   prove if is_kept {
-    1 <= sent <= reach and @layout == @shove.plan(before, @is_table_word, 0, sent, track)
+    1 <= so_far.sent <= reach
+      and @layout == @shove.plan(before, @is_table_word, 0, so_far.sent, track)
   }
 
   is_kept
+}
+
+inline fn Shove.begin(edit self, first: Word, distance: Sector) -> Headway {
+  @queue[0] = first
+  @distances[first] = u8(distance)
+  Headway {}
 }
 
 // Queues the neighbors that a word's move would miss. Returns how many sectors later the word goes,
@@ -218,6 +199,57 @@ inline fn Shove.enqueue(
   queued += Int((had == 0) & (left > 0))
 }
 
+// Returns the word that's on `track` in a full sector, after the turns so far. The layout lags
+// behind those, and only catches up if it has to, since most shoves are refused.
+inline fn Shove.word_in_the_way(
+  self,
+  edit so_far: Headway,
+  edit layout: Layout,
+  edit swaps: Swaps,
+  is_table_word: WordFlags,
+  track: Track,
+  sector: Sector,
+  planned: ProofOnly<Layout>,
+) -> Word {
+  proved require 0 <= so_far.caught_up <= so_far.sent <= longest_shove
+  proved require planned == @plan(layout, is_table_word, so_far.caught_up, so_far.sent, track)
+  proved require @knows_the_track(planned, layout, track, so_far)
+    and planned.vacancy(sector) is none
+  claim result == planned.occupants[drum.address(track, sector)]
+  claim undone(layout, swaps) == undone(old layout, old swaps)
+  claim (so_far == old so_far and layout == old layout)
+    or (so_far == Headway { ..old so_far, caught_up: so_far.sent } and layout == planned)
+
+  prove ((so_far.traded_sectors >> sector) % 2 == 1) == has_bit(so_far.traded_sectors, sector)
+  var other = layout.occupants[drum.address(track, sector)]
+  if (so_far.traded_sectors >> sector) % 2 == 1 {
+    other = @traders[sector]
+  } else if layout.is_blank(other) or @distances[other] > 0 {
+    // This shove may have filled that place, or moved the word that was there.
+    @catch_up(edit layout, edit swaps, is_table_word, so_far.caught_up, so_far.sent, track)
+    so_far.caught_up = so_far.sent
+    other = layout.occupants[drum.address(track, sector)]
+  }
+
+  other
+}
+
+// Records that a word has traded its way into a sector, in place of another.
+inline fn Shove.note_trade(
+  edit self,
+  edit so_far: Headway,
+  word: Word,
+  other: Word,
+  sector: Sector,
+) {
+  proved require 0 <= so_far.trade_count < longest_shove
+
+  so_far.traded_sectors |= u64(1) << sector
+  @traders[sector] = word
+  @displaced[so_far.trade_count] = other
+  so_far.trade_count += 1
+}
+
 // Makes some of the shove's moves in the layout.
 simd fn Shove.catch_up(
   self,
@@ -242,8 +274,8 @@ simd fn Shove.catch_up(
 }
 
 // Puts the spots of the words that the shove reached back in step with the layout.
-inline fn Shove.tidy(edit self, edit spots: Spots, layout: Layout, queued: Int, trades: Int) {
-  proved require 0 <= queued <= capacity + 1 and 0 <= trades <= longest_shove
+inline fn Shove.tidy(edit self, edit spots: Spots, layout: Layout, queued: Int, trade_count: Int) {
+  proved require 0 <= queued <= capacity + 1 and 0 <= trade_count <= longest_shove
   proved require every word: Word {
     @distances[word] == 0 or any n in 0..queued { @queue[n] == word }
   }
@@ -252,7 +284,7 @@ inline fn Shove.tidy(edit self, edit spots: Spots, layout: Layout, queued: Int, 
     layout.is_blank(word)
       or spots[word] == layout.sector_of(word)
       or (any n in 0..queued { @queue[n] == word })
-      or any n in 0..trades { @displaced[n] == word }
+      or any n in 0..trade_count { @displaced[n] == word }
   }
 
   claim @is_idle() and agree(spots, layout)
@@ -267,18 +299,18 @@ inline fn Shove.tidy(edit self, edit spots: Spots, layout: Layout, queued: Int, 
       layout.is_blank(word)
         or spots[word] == layout.sector_of(word)
         or (any n in done..queued { @queue[n] == word })
-        or any n in 0..trades { @displaced[n] == word }
+        or any n in 0..trade_count { @displaced[n] == word }
     }
 
     reset_spot(edit spots, layout, @queue[done])
     @distances[@queue[done]] = 0
   }
 
-  for done in 0..trades {
+  for done in 0..trade_count {
     invariant every word: Word {
       layout.is_blank(word)
         or spots[word] == layout.sector_of(word)
-        or any n in done..trades { @displaced[n] == word }
+        or any n in done..trade_count { @displaced[n] == word }
     }
 
     reset_spot(edit spots, layout, @displaced[done])

@@ -5,6 +5,12 @@ spec fn Shove.is_idle(self) -> Bool {
   every word: Word { @distances[word] == 0 }
 }
 
+spec fn Headway.is_within(self, reach: Int) -> Bool {
+  0 <= @caught_up <= @sent <= @queued
+    and 0 <= @trade_count <= @sent <= reach
+    and (@sent > 0 or @traded_sectors == 0)
+}
+
 // The queue has each word that has somewhere to go, once, and they're all loose. A shove of no
 // distance has just its first word.
 spec fn Shove.has_queued(self, queued: Int, pieces: Pieces) -> Bool {
@@ -78,6 +84,34 @@ spec fn Shove.plan(
   after_sending_all(layout, is_table_word, @queue[from..until], @targets[from..until], track)
 }
 
+// The turns so far lead to `planned`, both from the layout `before` the shove and from the real
+// one, which has had some of them.
+spec fn Shove.leads_to(
+  self,
+  planned: Layout,
+  before: Layout,
+  layout: Layout,
+  is_table_word: WordFlags,
+  so_far: Headway,
+  track: Track,
+) -> Bool {
+  planned.word_count == before.word_count
+    and layout.word_count == before.word_count
+    and planned == @plan(before, is_table_word, 0, so_far.sent, track)
+    and planned == @plan(layout, is_table_word, so_far.caught_up, so_far.sent, track)
+    and (so_far.sent > 0 or planned == layout)
+}
+
+// Each word whose spot has changed is in the queue or was displaced, so `tidy` will find it.
+spec fn Shove.lists_each_change(self, spots: Spots, before: Spots, so_far: Headway) -> Bool {
+  so_far.trade_count <= longest_shove and every word: Word {
+    spots[word] == before[word]
+      or word == @queue[0]
+      or @distances[word] > 0
+      or any n in 0..so_far.trade_count { @displaced[n] == word }
+  }
+}
+
 // Who is on `track` in each sector of the `planned` layout can be told without catching up. It's
 // the last word to trade its way in, or else the one in the real layout, unless that may have left.
 spec fn Shove.knows_the_track(
@@ -85,13 +119,12 @@ spec fn Shove.knows_the_track(
   planned: Layout,
   layout: Layout,
   track: Track,
-  traded: u64,
-  sent: Int,
-  queued: Int,
+  so_far: Headway,
 ) -> Bool {
+  (sent, queued) = (so_far.sent, so_far.queued)
   0 <= sent <= queued <= capacity + 1 and every sector in 0..drum.sectors {
     at = drum.address(track, sector)
-    if has_bit(traded, sector) {
+    if has_bit(so_far.traded_sectors, sector) {
       trader = @traders[sector]
       planned.occupants[at] == trader
         and not planned.is_blank(trader)
@@ -112,18 +145,22 @@ proof fn the_track_stays_known(
   next: Layout,
   layout: Layout,
   track: Track,
-  traded: u64,
-  sent: Int,
-  queued: Int,
+  earlier: Headway,
+  so_far: Headway,
   to: Sector,
-  has_traded: Bool,
 ) {
+  spec sent = earlier.sent
+  spec queued = earlier.queued
+
   require 0 <= sent < queued <= capacity + 1 and layout.word_count == planned.word_count
 
   spec word = before.queue[sent]
-  spec now_traded = if has_traded { traded | (u64(1) << to) } else { traded }
+  spec has_traded = so_far.trade_count > earlier.trade_count
+  spec traded = earlier.traded_sectors
 
-  require before.knows_the_track(planned, layout, track, traded, sent, queued)
+  require so_far.sent == sent and so_far.queued == queued
+  require so_far.traded_sectors == if has_traded { traded | (u64(1) << to) } else { traded }
+  require before.knows_the_track(planned, layout, track, earlier)
   require before.distances[word] > 0 and not planned.is_blank(word)
   require every n in sent + 1..queued { before.queue[n] != word }
   require after.queue == before.queue and after.distances == before.distances
@@ -140,5 +177,5 @@ proof fn the_track_stays_known(
     }
   }
 
-  claim after.knows_the_track(next, layout, track, now_traded, sent + 1, queued)
+  claim after.knows_the_track(next, layout, track, Headway { ..so_far, sent: sent + 1 })
 }

@@ -34,3 +34,11 @@ pub inline fn undo_last(edit layout: Layout, edit swaps: Swaps) -> (Address, Add
   layout.swap(a, b)
   (a, b)
 }
+
+pub inline fn undo_all(edit layout: Layout, edit swaps: Swaps) {
+  claim layout == undone(old layout, old swaps) and swaps.is_empty()
+
+  while undo_last(edit layout, edit swaps) is not none {
+    invariant undone(layout, swaps) == undone(old layout, old swaps)
+  }
+}
