@@ -35,6 +35,9 @@ data Headway {
 
 // Tries a shove of at most `reach` words. One that arrives at a full sector trades with the word on
 // `track`, or stays where it is if that word is in a table.
+//
+// Each word in the queue has a turn, on the sectors alone, and then the whole shove is kept or
+// undone. A turn isn't a function of its own, since that makes annealing about 2% slower.
 pub inline fn Placement.try_shove(
   edit self,
   first: Word,
@@ -73,30 +76,26 @@ pub inline fn Placement.try_shove(
       or @shove.knows_the_track(planned, @layout, track, so_far)
     invariant @shove.lists_each_change(@spots, spots_before, so_far)
 
+    // Aim the word, and queue the neighbors that it would then miss.
     word = @shove.queue[so_far.sent]
     from = Int(@spots[word])
     (shift, price) = @shove.spread(@links, @spots, word, direction, edit so_far.queued)
-    prove @shove.knows_the_track(planned, @layout, track, so_far)
     to = drum.wrap(from + shift)
     @shove.targets[so_far.sent] = u8(to)
+
+    prove @shove.knows_the_track(planned, @layout, track, so_far)
     prove @shove.leads_to(planned, before, @layout, @is_table_word, so_far, track)
     spec next = after_sending(planned, @is_table_word, word, to, track)
     spec shove_before = @shove
     spec earlier = so_far
 
+    // Send it to a vacancy, or else have it trade places.
     if @room[to] > 0 {
       take_vacancy(edit @spots, edit @room, word, from, to)
       so_far.rise += price
     } else {
-      other = @shove.word_in_the_way(
-        edit so_far,
-        edit @layout,
-        edit @swaps,
-        @is_table_word,
-        track,
-        to,
-        proof_only(planned),
-      )
+      other =
+        @shove.word_in_the_way(edit so_far, edit @layout, edit @swaps, @is_table_word, track, to)
       if @is_table_word[other] {
         so_far.blocked += 1
       } else {
@@ -209,10 +208,9 @@ inline fn Shove.word_in_the_way(
   is_table_word: WordFlags,
   track: Track,
   sector: Sector,
-  planned: ProofOnly<Layout>,
 ) -> Word {
+  spec planned = @plan(old layout, is_table_word, old so_far.caught_up, old so_far.sent, track)
   proved require 0 <= so_far.caught_up <= so_far.sent <= longest_shove
-  proved require planned == @plan(layout, is_table_word, so_far.caught_up, so_far.sent, track)
   proved require @knows_the_track(planned, layout, track, so_far)
     and planned.vacancy(sector) is none
   claim result == planned.occupants[drum.address(track, sector)]
