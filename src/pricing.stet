@@ -148,6 +148,7 @@ pub proof fn spots_give_the_cost(links: Links, spots: Spots, layout: Layout) {
   prove every step in links.profile.transitions {
     link_cost(spots, links.pieces.link(step)) == step.cost(layout)
   } by {
+    // The tables are whole, so each entry is as far from its first word as the lead allows for.
     a_link_waits_as_its_transition(links.pieces, layout, step)
   }
 }

@@ -39,6 +39,7 @@ pub inline fn undo_all(edit layout: Layout, edit swaps: Swaps) {
   claim layout == undone(old layout, old swaps) and swaps.is_empty()
 
   while undo_last(edit layout, edit swaps) is not none {
+    // The swaps that are left still lead back to where it began.
     invariant undone(layout, swaps) == undone(old layout, old swaps)
   }
 }
