@@ -19,7 +19,6 @@
 
 ## Other rules
 - The same options give the same report, apart from how long the annealing took.
-- The almanac covers 1900 to 2100.
 - If neither a stage nor the `--from` sheet beats the naive layout, the race is a dead heat.
 - Under ANNEALING, no bar is drawn longer than the naive one's. A sheet or a stage that waits longer has a full bar, and its true figure.
 - The profile is of the same run that's raced.
