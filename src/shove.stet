@@ -94,8 +94,15 @@ pub inline fn Placement.try_shove(
       take_vacancy(edit @spots, edit @room, word, from, to)
       so_far.rise += price
     } else {
-      other =
-        @shove.word_in_the_way(edit so_far, edit @layout, edit @swaps, @is_table_word, track, to)
+      other = @shove.word_in_the_way(
+        edit so_far,
+        edit @layout,
+        edit @swaps,
+        @is_table_word,
+        track,
+        to,
+        proof_only(planned),
+      )
       if @is_table_word[other] {
         so_far.blocked += 1
       } else {
@@ -208,9 +215,10 @@ inline fn Shove.word_in_the_way(
   is_table_word: WordFlags,
   track: Track,
   sector: Sector,
+  planned: ProofOnly<Layout>,  // Working this out here makes the shove's proof far slower.
 ) -> Word {
-  spec planned = @plan(old layout, is_table_word, old so_far.caught_up, old so_far.sent, track)
   proved require 0 <= so_far.caught_up <= so_far.sent <= longest_shove
+  proved require planned == @plan(layout, is_table_word, so_far.caught_up, so_far.sent, track)
   proved require @knows_the_track(planned, layout, track, so_far)
     and planned.vacancy(sector) is none
   claim result == planned.occupants[drum.address(track, sector)]
